@@ -1,0 +1,15 @@
+# Notes
+
+## Open questions about the spec
+- **What does "handled safely" mean for simultaneous events?** In Kleinberg's method a gap of zero fits an infinitely high level. We take the unit of the times as one tick of the caller's clock, and events that share a tick as spread evenly across it. So the unit matters where there are ties, and times should be given in the unit that the clock really resolves.
+- **Are times always whole numbers?** We assume so, since the spec shifts them by whole numbers. Any 64-bit time is accepted.
+- **What is a burst's strength?** We use Kleinberg's weight: how much better the burst's level fits its gaps or batches than the level below does. The bursts inside it add nothing to it.
+
+## Rules that must always hold
+1. Every burst lies wholly inside one at the level below.
+2. Bursts at one level never overlap.
+3. Evenly spaced events produce no bursts.
+4. Shifting all times by the same whole number changes no burst's membership.
+5. Simultaneous events never crash or hang a search, and a burst has all of them or none.
+6. No other choice of levels balances fit against the price of stepping up better, so a clump that can't pay that price isn't a burst.
+7. A ranking puts the strongest burst first, and loses none.

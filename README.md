@@ -1,0 +1,2 @@
+# bursts
+Finds nested periods of unusually frequent events, by Kleinberg's method.
