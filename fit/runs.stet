@@ -1,0 +1,50 @@
+// Chooses the stretches of a stream that are worth raising by one level.
+
+// The evidence in one gap or batch. Hits speak for a higher level, and exposure speaks against it.
+pub data Step { hits: F64, exposure: F64 }
+
+// How a level's log-likelihood differs from that of the level below. It gains `reward` for each
+// hit, and loses `penalty` for each unit of exposure.
+pub data Terms { reward: F64, penalty: F64 }
+
+// The cost of stepping up by one level. Stepping down is free.
+pub type Toll = F64 where it >= 0.0
+
+// The steps in `from..to`.
+pub data Run { from: Size, to: Size }
+
+// Returns how much better the level fits this step than the level below does.
+pub fn Terms.gain(self, step: Step) -> F64 {
+  // The penalty is infinite at a level where every item has to match, and 0 times that is NaN.
+  loss = if step.exposure == 0.0 { 0.0 } else { step.exposure * @penalty }
+  step.hits * @reward - loss
+}
+
+// Returns the runs inside `bounds`, in order, that gain the most in all after each pays the toll.
+// Where it makes no difference, a step is left out.
+//
+// This is the Viterbi algorithm for two states. It only needs the difference between their costs,
+// and settles each run as it goes, so it has no table to trace back through.
+pub fn best_runs(steps: [Step], bounds: Run, terms: Terms, toll: Toll) -> List<Run> {
+  require bounds.to <= steps.size
+
+  var runs = List<Run>(), from = bounds.from, to = bounds.from
+
+  // What the run that starts at `from` still has to gain before it's worth extending past `to`.
+  var debt: F64 = toll
+  for at in bounds.from..bounds.to {
+    debt -= terms.gain(steps[at])
+    if debt < 0.0 {
+      to = at + 1
+      debt = 0.0
+    } else if debt >= toll {
+      // Starting afresh would now be as cheap as carrying on.
+      if from < to { runs.push(Run { from, to }) }
+      from = at + 1
+      debt = toll
+    }
+  }
+
+  if from < to { runs.push(Run { from, to }) }
+  runs
+}
