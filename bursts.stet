@@ -2,3 +2,102 @@
 // Hierarchical Structure in Streams" (2002).
 
 pub module
+
+import ./fit/gaps
+import ./fit/nesting
+import ./fit/runs { Toll }
+
+pub type Scale = F64 where it > 1.0 and it.is_finite()
+pub type Price = F64 where it >= 0.0 and it.is_finite()
+
+pub data Options {
+  // Each level is this many times as intense as the one below. It's Kleinberg's s. Halving its
+  // distance from 1 about doubles the number of levels, and the work.
+  scale: Scale = 2.0,
+
+  // Stepping up a level costs this times ln(n), for n gaps or batches. It's Kleinberg's gamma.
+  // Raise it to get fewer bursts.
+  price: Price = 1.0,
+}
+
+// A longest stretch whose gaps or batches are all at `level` or above.
+pub data Burst {
+  // The outermost bursts are at level 1.
+  level: Size,
+
+  // The position in `Outline.bursts` of the burst around this one, or none at level 1.
+  parent: Size?,
+
+  // The times of its first and last events.
+  start: Int,
+  end: Int,
+
+  // Its items are `Outline.order[first..=last]`, which `Outline.items` returns.
+  first: Size,
+  last: Size,
+
+  // How much better its level fits it than the level below does, as the natural logarithm of the
+  // ratio of their likelihoods. It's Kleinberg's weight.
+  strength: F64,
+}
+
+pub type Outline {
+  // Each burst is followed by those inside it, and then by later ones.
+  pub readonly bursts: List<Burst>,
+
+  // The level of each gap or batch, in time order. It's 0 outside all bursts.
+  pub readonly levels: List<Int>,
+
+  // The positions of all the items in the list that was searched, in time order.
+  pub readonly order: List<Size>,
+}
+
+// Returns the positions of a burst's items in the list that was searched, in time order. The burst
+// has to be one of this outline's.
+pub fn Outline.items(self, burst: Burst) -> [Size] {
+  require burst.first <= burst.last < @order.size
+
+  @order[burst.first..=burst.last]
+}
+
+// Finds the bursts among events that happened at these times, which may be in any order.
+//
+// Give the times in the unit that their clock resolves. Events that have the same time are taken to
+// be spread evenly across that one unit.
+pub fn in_times(times: [Int], options: Options = Options {}) -> Outline {
+  offsets = offsets_from_earliest(times)
+  order = time_order(offsets)
+  steps = gaps.steps_between(order.map(at => offsets[at]))
+  toll = toll_for(steps.size, options.price)
+  spans = nesting.nest(steps, toll, level => gaps.terms_at(level, options.scale))
+
+  // Gap i lies between events i and i + 1, so a burst has one more event than it has gaps.
+  bursts = spans.map(span => Burst {
+    level: span.level,
+    parent: span.parent,
+    start: times[order[span.from]],
+    end: times[order[span.to]],
+    first: span.from,
+    last: span.to,
+    strength: span.strength,
+  })
+
+  Outline { bursts, levels: nesting.levels_of(spans, steps.size), order }
+}
+
+// The search only sees these exact offsets, so shifting the times can't change how anything rounds.
+fn offsets_from_earliest(times: [Int]) -> List<u64> {
+  earliest = times.min() else return []
+  times.map(time => u64(i128(time) - earliest))
+}
+
+fn time_order(offsets: [u64]) -> List<Size> {
+  var order = List.filled_by(offsets.size, at => Size(at))
+  if not offsets.is_sorted() { order.sort_by(at => offsets[at]) }
+  order
+}
+
+// The toll grows with the stream, since a longer one has more chance clumps.
+fn toll_for(step_count: Size, price: Price) -> Toll {
+  if step_count == 0 { 0.0 } else { price * F64(step_count).ln() }
+}
