@@ -1,0 +1,115 @@
+// Compares the package with Kleinberg's automaton as the paper gives it: one Viterbi search over
+// all the levels at once. The model calls nothing of the package's.
+
+import bursts { Burst, Options, Outline, in_times }
+
+// `fits[step][level]` is the negative log-likelihood of a gap or batch at a level.
+data Automaton { fits: List<List<F64>>, price: F64 }
+
+fn Automaton.move_cost(self, from: Int, to: Int) -> F64 {
+  if to > from { F64(to - from) * @price * F64(@fits.size).ln() } else { 0.0 }
+}
+
+fn Automaton.cost_of(self, levels: [Int]) -> F64 {
+  var cost = 0.0, previous = 0
+  for at, level in levels {
+    cost += @move_cost(previous, level) + @fits[at][level]
+    previous = level
+  }
+
+  cost
+}
+
+fn Automaton.least_cost(self) -> F64 {
+  var costs: List<F64> = [0.0]
+  for row in @fits {
+    costs = List.filled_by(
+      row.size,
+      to => row[to] + least(List.filled_by(costs.size, from => costs[from] + @move_cost(from, to))),
+    )
+  }
+
+  least(costs)
+}
+
+fn least(costs: [F64]) -> F64 { costs.min() else panic("there's always a level 0") }
+
+// Returns (from, level, to) for every longest run of steps at a level or above, in outline order.
+fn runs_in(levels: [Int]) -> List<(Int, Int, Int)> {
+  var runs = List<(Int, Int, Int)>()
+  for from, height in levels {
+    before = if from == 0 { 0 } else { levels[from - 1] }
+    for level in before + 1..=height {
+      var to = from
+      while to < levels.size and levels[to] >= level { to += 1 }
+      runs.push((from, level, to))
+    }
+  }
+
+  runs
+}
+
+// `extra` is how many more items than steps a burst has.
+fn expect_agreement(outline: Outline, model: Automaton, extra: Int) {
+  expect outline.levels.size == model.fits.size
+  expect model.cost_of(outline.levels).is_near(model.least_cost(), 1e-7)
+
+  runs = runs_in(outline.levels)
+  expect outline.bursts.size == runs.size
+  for at, burst in outline.bursts {
+    (from, level, to) = runs[at]
+    expect burst.level == level and burst.first == from and burst.last == to - 1 + extra
+
+    var weight = 0.0
+    for row in model.fits[from..to] { weight += row[level - 1] - row[level] }
+    expect burst.strength.is_near(weight, 1e-7)
+  }
+}
+
+fn automaton_for_gaps(gaps: [F64], options: Options) -> Automaton {
+  if gaps.is_empty() { return Automaton { fits: [], price: options.price } }
+  var total = 0.0
+  for gap in gaps { total += gap }
+
+  // The paper shows that no optimum needs more levels than this.
+  top = Int((1.0 + (total / least(gaps)).ln() / options.scale.ln()).ceil())
+  fits = gaps.map(gap => List.filled_by(top + 1, level => {
+    rate = F64(gaps.size) / total * options.scale.pow(F64(level))
+    rate * gap - rate.ln()
+  }))
+
+  Automaton { fits, price: options.price }
+}
+
+type Few = List<u8> where it.size <= 24
+
+fn options_from(pick: u8) -> Options {
+  Options { scale: [2.0, 1.5, 3.0][pick % 3], price: [1.0, 0.0, 0.3, 2.0][pick % 4] }
+}
+
+test "the levels of distinct times cost the least" (sizes: Few, pick: u8) {
+  gaps = sizes.flat_map(size => List.filled(1 + Int(size / 64), Int(3).pow(size % 6)))
+  times = List.filled_by(gaps.size + 1, at => gaps[..at].sum())
+  options = options_from(pick)
+  model = automaton_for_gaps(gaps.map(gap => F64(gap)), options)
+  expect_agreement(in_times(times, options), model, 1)
+}
+
+test "so do those of simultaneous events, once they're spread out" (sizes: Few, pick: u8) {
+  var times = List<Int>(), gaps = List<F64>(), time = 0, last_crowd = 0
+  for size in sizes {
+    crowd = 1 + Int(size % 5)
+    empty_ticks = Int(size / 16)
+    if last_crowd > 0 {
+      gaps.push(F64(empty_ticks) + max(1.0 / F64(last_crowd), 1.0 / F64(crowd)))
+    }
+
+    gaps.grow_by(crowd - 1, 1.0 / F64(crowd))
+    time += empty_ticks + 1
+    times.grow_by(crowd, time)
+    last_crowd = crowd
+  }
+
+  options = options_from(pick)
+  expect_agreement(in_times(times, options), automaton_for_gaps(gaps, options), 1)
+}
