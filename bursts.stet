@@ -5,7 +5,8 @@ pub module
 
 import ./fit/gaps
 import ./fit/nesting
-import ./fit/runs { Toll }
+import ./fit/runs { Step, Toll }
+import ./fit/shares
 
 pub type Scale = F64 where it > 1.0 and it.is_finite()
 pub type Price = F64 where it >= 0.0 and it.is_finite()
@@ -20,6 +21,18 @@ pub data Options {
   price: Price = 1.0,
 }
 
+// Of the `total` items that arrived together, `matching` were of the kind that's being tracked.
+pub data Batch { matching: Int, total: Int }
+
+// The batch at this position doesn't have `0 <= matching <= total`.
+pub data InvalidBatch { position: Size }
+
+InvalidBatch is Shown {
+  fn text(self) -> Text {
+    "the batch at position {@position} needs a matching count from 0 to its total"
+  }
+}
+
 // A longest stretch whose gaps or batches are all at `level` or above.
 pub data Burst {
   // The outermost bursts are at level 1.
@@ -28,7 +41,7 @@ pub data Burst {
   // The position in `Outline.bursts` of the burst around this one, or none at level 1.
   parent: Size?,
 
-  // The times of its first and last events.
+  // The times of its first and last events, or the positions of its first and last batches.
   start: Int,
   end: Int,
 
@@ -48,12 +61,12 @@ pub type Outline {
   // The level of each gap or batch, in time order. It's 0 outside all bursts.
   pub readonly levels: List<Int>,
 
-  // The positions of all the items in the list that was searched, in time order.
+  // The positions of all the events or batches in the list that was searched, in time order.
   pub readonly order: List<Size>,
 }
 
-// Returns the positions of a burst's items in the list that was searched, in time order. The burst
-// has to be one of this outline's.
+// Returns the positions of a burst's events or batches in the list that was searched, in time
+// order. The burst has to be one of this outline's.
 pub fn Outline.items(self, burst: Burst) -> [Size] {
   require burst.first <= burst.last < @order.size
 
@@ -85,6 +98,36 @@ pub fn in_times(times: [Int], options: Options = Options {}) -> Outline {
   Outline { bursts, levels: nesting.levels_of(spans, steps.size), order }
 }
 
+// Finds the bursts among batches, which are in time order. A burst is a stretch in which a larger
+// share of the items match. No level's share is over 1, so if half of all the items match or more,
+// use a scale below 2.
+pub fn in_batches(batches: [Batch], options: Options = Options {}) -> Outline fails InvalidBatch {
+  if batches.find_where(batch => not (0 <= batch.matching <= batch.total)) is some(position) {
+    fail InvalidBatch { position }
+  }
+
+  steps = batches.map(batch => Step {
+    hits: F64(batch.matching),
+    exposure: F64(batch.total - batch.matching),
+  })
+
+  whole = shares.pooled(steps)
+  toll = toll_for(steps.size, options.price)
+  spans = nesting.nest(steps, toll, level => shares.terms_at(level, options.scale, whole))
+
+  bursts = spans.map(span => Burst {
+    level: span.level,
+    parent: span.parent,
+    start: span.from,
+    end: span.to - 1,
+    first: span.from,
+    last: span.to - 1,
+    strength: span.strength,
+  })
+
+  Outline { bursts, levels: nesting.levels_of(spans, steps.size), order: positions(steps.size) }
+}
+
 // The search only sees these exact offsets, so shifting the times can't change how anything rounds.
 fn offsets_from_earliest(times: [Int]) -> List<u64> {
   earliest = times.min() else return []
@@ -92,10 +135,12 @@ fn offsets_from_earliest(times: [Int]) -> List<u64> {
 }
 
 fn time_order(offsets: [u64]) -> List<Size> {
-  var order = List.filled_by(offsets.size, at => Size(at))
+  var order = positions(offsets.size)
   if not offsets.is_sorted() { order.sort_by(at => offsets[at]) }
   order
 }
+
+fn positions(count: Size) -> List<Size> { List.filled_by(count, at => Size(at)) }
 
 // The toll grows with the stream, since a longer one has more chance clumps.
 fn toll_for(step_count: Size, price: Price) -> Toll {

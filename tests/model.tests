@@ -1,7 +1,7 @@
 // Compares the package with Kleinberg's automaton as the paper gives it: one Viterbi search over
 // all the levels at once. The model calls nothing of the package's.
 
-import bursts { Burst, Options, Outline, in_times }
+import bursts { Batch, Options, Outline, in_batches, in_times }
 
 // `fits[step][level]` is the negative log-likelihood of a gap or batch at a level.
 data Automaton { fits: List<List<F64>>, price: F64 }
@@ -81,6 +81,26 @@ fn automaton_for_gaps(gaps: [F64], options: Options) -> Automaton {
   Automaton { fits, price: options.price }
 }
 
+// The binomial coefficient is left out, since it's the same at every level.
+fn automaton_for_batches(batches: [Batch], options: Options) -> Automaton {
+  matching = F64(batches.sum(batch => batch.matching))
+  total = F64(batches.sum(batch => batch.total))
+  var shares: List<F64> = [matching / total]
+  while matching > 0.0 and matching * options.scale.pow(F64(shares.size)) <= total {
+    shares.push(matching * options.scale.pow(F64(shares.size)) / total)
+  }
+
+  fits = batches.map(batch => shares.map(share => {
+    surprise(batch.matching, share) + surprise(batch.total - batch.matching, 1.0 - share)
+  }))
+
+  Automaton { fits, price: options.price }
+}
+
+fn surprise(count: Int, chance: F64) -> F64 {
+  if count == 0 { 0.0 } else { -F64(count) * chance.ln() }
+}
+
 type Few = List<u8> where it.size <= 24
 
 fn options_from(pick: u8) -> Options {
@@ -112,4 +132,14 @@ test "so do those of simultaneous events, once they're spread out" (sizes: Few, 
 
   options = options_from(pick)
   expect_agreement(in_times(times, options), automaton_for_gaps(gaps, options), 1)
+}
+
+test "the levels of batches cost the least" (sizes: Few, pick: u8) {
+  batches = sizes.map(size => {
+    total = [0, 4, 30, 200][size / 64]
+    Batch { matching: total >> (size % 7), total }
+  })
+
+  options = options_from(pick)
+  expect_agreement(in_batches(batches, options), automaton_for_batches(batches, options), 0)
 }

@@ -1,0 +1,31 @@
+// The model for batches. At level 0, each item matches with the share that the whole stream has,
+// and each level's share is `scale` times that of the one below. A step's hits are its matching
+// items, and its exposure is its other items.
+
+import ./runs { Step, Terms }
+
+// Returns the whole stream as one step.
+pub fn pooled(steps: [Step]) -> Step {
+  var whole = Step { hits: 0.0, exposure: 0.0 }
+  for step in steps {
+    whole.hits += step.hits
+    whole.exposure += step.exposure
+  }
+
+  whole
+}
+
+// Returns none if the level's share would be over 1, or if nothing matches at all.
+//
+// At a share p, a batch has the log-likelihood hits * ln(p) + exposure * ln(1 - p), plus a term
+// that's the same at every level.
+pub fn terms_at(level: Size, scale: F64, whole: Step) -> Terms? {
+  // These are the counts that the level below would expect of the whole stream. Counts keep a share
+  // of exactly 1 from rounding to either side, as 1/49 * 49 would.
+  matching = whole.hits * scale.powi(level - 1)
+  others = whole.exposure - (matching - whole.hits)
+
+  added = matching * (scale - 1.0)
+  if added == 0.0 or added > others { return none }
+  Terms { reward: scale.ln(), penalty: -(-added / others).log1p() }
+}

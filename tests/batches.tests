@@ -1,0 +1,58 @@
+import bursts { Batch, InvalidBatch, Options, Outline, in_batches }
+
+fn out_of(total: Int, counts: [Int]) -> List<Batch> {
+  counts.map(matching => Batch { matching, total })
+}
+
+test "a peak is found inside a surge" {
+  outline = in_batches(out_of(1000, [5, 5, 5, 5, 5, 60, 130, 60, 5, 5, 5, 5]))
+  expect outline.levels == [0, 0, 0, 0, 0, 1, 2, 1, 0, 0, 0, 0]
+  [surge, peak] = outline.bursts else panic("there are two bursts")
+  expect surge.start == 5 and surge.end == 7 and outline.items(surge) == [5, 6, 7]
+  expect peak.start == 6 and peak.end == 6 and outline.items(peak) == [6]
+  expect surge.parent is none and peak.parent == 0
+}
+
+test "a busy batch with the usual share isn't a burst" {
+  batches = [10, 10, 5000, 10].map(size => Batch { matching: size, total: size * 20 })
+  expect in_batches(batches, Options { price: 0.0 }).bursts == []
+}
+
+test "there are no bursts if nothing matches, or everything does" {
+  expect in_batches([]).bursts == []
+  expect in_batches(out_of(each(0, 9), [0, 0, 0])).levels == [0, 0, 0]
+  expect in_batches(out_of(9, [9, 9, 9])).levels == [0, 0, 0]
+}
+
+test "an empty batch doesn't start, end or split a burst" {
+  quiet = Batch { matching: 0, total: 100 }
+  busy = Batch { matching: 30, total: 100 }
+  empty = Batch { matching: 0, total: 0 }
+  expect in_batches([quiet, empty, busy, empty, busy, empty, quiet]).levels == [0, 0, 1, 1, 1, 0, 0]
+}
+
+test "a level's share may be exactly 1" {
+  outline = in_batches(out_of(10, List.filled(48, 0) + [10]), Options { scale: 49.0 })
+  expect outline.bursts.size == 1
+  expect outline.bursts[0].strength.is_near(10.0 * F64(49).ln(), 1e-9)
+}
+
+test "a common key needs a smaller scale" {
+  batches = out_of(100, [50, 50, 95, 95, 50, 50])
+  expect in_batches(batches).bursts == []
+  expect in_batches(batches, Options { scale: 1.4 }).levels == [0, 0, 1, 1, 0, 0]
+}
+
+test "counts may add up to more than an Int holds" {
+  top = Int.max_value()
+  expect in_batches(out_of(top, [0, 0, 0, top, 0, 0, 0, 0])).levels == [0, 0, 0, 3, 0, 0, 0, 0]
+}
+
+test "the first impossible batch is named" {
+  (matching, total) = each((3, 2), (-1, 2), (0, -1), (Int.min_value(), Int.max_value()))
+  bad = Batch { matching, total }
+  expect in_batches([Batch { matching: 1, total: 2 }, bad, bad]) fails InvalidBatch { position: 1 }
+}
+
+expect "{InvalidBatch { position: 4 }}"
+  == "the batch at position 4 needs a matching count from 0 to its total"
