@@ -128,6 +128,23 @@ pub fn in_batches(batches: [Batch], options: Options = Options {}) -> Outline fa
   Outline { bursts, levels: nesting.levels_of(spans, steps.size), order: positions(steps.size) }
 }
 
+pub data Ranked<K: Owned> { key: K, burst: Burst }
+
+// Returns all the keys' bursts at one level, strongest first. Those of equal strength are in the
+// map's order, and then in time order. Strengths only compare fairly if the outlines were made with
+// the same scale.
+pub fn rank<K: Key + Copy + Owned>(outlines: Map<K, Outline>, level: Size = 1) -> List<Ranked<K>> {
+  var ranking = List<Ranked<K>>()
+  for key, outline in outlines {
+    for burst in outline.bursts {
+      if burst.level == level { ranking.push(Ranked { key, burst }) }
+    }
+  }
+
+  ranking.sort_by(entry => -entry.burst.strength)
+  ranking
+}
+
 // The search only sees these exact offsets, so shifting the times can't change how anything rounds.
 fn offsets_from_earliest(times: [Int]) -> List<u64> {
   earliest = times.min() else return []

@@ -1,0 +1,46 @@
+import bursts { Batch, Outline, in_batches, rank }
+
+fn outline_of(counts: [Int]) -> Outline {
+  in_batches(counts.map(matching => Batch { matching, total: 1000 }))
+}
+
+fn news() -> Map<Text, Outline> {
+  Map.of_pairs([
+    ("frost", outline_of([40, 1, 1, 1, 1, 1, 1, 90])),
+    ("rain", outline_of([50, 50, 50, 50, 50, 50, 50, 50])),
+    ("flood", outline_of([1, 1, 1, 60, 1, 1, 1, 1])),
+  ])
+}
+
+test "the outermost bursts of all the keys are ranked, strongest first" {
+  ranking = rank(news()).map(entry => "{entry.key} {entry.burst.start}")
+  expect ranking == ["frost 7", "flood 3", "frost 0"]
+}
+
+test "a higher level ranks the peaks" {
+  expect rank(news(), level: 2).map(entry => "{entry.key} {entry.burst.start}")
+    == ["frost 7", "flood 3"]
+  expect rank(news(), level: 3).map(entry => entry.key) == ["flood"]
+  expect rank(news(), level: each(0, 99)).is_empty()
+}
+
+test "ties keep the map's order, and then time order" {
+  twins = outline_of([50, 0, 0, 0, 0, 50])
+  ranking = rank(Map.of_pairs([(9, twins), (2, twins)]))
+  expect ranking.map(entry => (entry.key, entry.burst.start)) == [(9, 0), (9, 5), (2, 0), (2, 5)]
+}
+
+expect rank(Map<Text, Outline>()).is_empty()
+
+test "a ranking has each burst of its level once, in order" (streams: List<List<u8>>) {
+  var outlines = Map<Int, Outline>()
+  for key, counts in streams { outlines[key] = outline_of(counts.map(count => Int(count))) }
+
+  ranking = rank(outlines)
+  expect ranking.map(entry => entry.burst.strength).reversed().is_sorted()
+  for key, outline in outlines {
+    listed = ranking.filter(entry => entry.key == key).map(entry => entry.burst)
+    expect listed.sorted_by(burst => burst.start)
+      == outline.bursts.filter(burst => burst.level == 1)
+  }
+}
