@@ -64,6 +64,33 @@ pub type Outline {
   // The positions of all the events or batches in the list that was searched, in time order.
   pub readonly order: List<Size>,
 }
+  // Every burst has some items, so `items` accepts it.
+  claim every burst in @bursts { burst.first <= burst.last < @order.size }
+
+  // Every burst lies wholly inside one at the level below.
+  claim every burst in @bursts {
+    if burst.parent is some(at) {
+      at < @bursts.size
+        and burst.level > 1
+        and @bursts[at].level == burst.level - 1
+        and is_inside(burst, @bursts[at])
+    } else {
+      burst.level == 1
+    }
+  }
+
+  // A burst is listed after those around it, and those that end before it starts. It overlaps no
+  // others, and so none at its own level.
+  claim every j in 0..@bursts.size {
+    every i in 0..j {
+      @bursts[i].last < @bursts[j].first
+        or (@bursts[i].level < @bursts[j].level and is_inside(@bursts[j], @bursts[i]))
+    }
+  }
+
+spec fn is_inside(inner: Burst, outer: Burst) -> Bool {
+  outer.first <= inner.first and inner.last <= outer.last
+}
 
 // Returns the positions of a burst's events or batches in the list that was searched, in time
 // order. The burst has to be one of this outline's.

@@ -10,9 +10,30 @@ import ./runs { Run, Step, Terms, Toll, best_runs }
 // the span around it, in the list that they're both in.
 pub data Span { level: Size, parent: Size?, from: Size, to: Size, strength: F64 }
 
+// True if `a` may be listed before `b`, because it's well before it or is around it.
+pub spec fn precedes(a: Span, b: Span) -> Bool {
+  a.to < b.from or (a.level < b.level and a.from <= b.from and b.to <= a.to)
+}
+
+// True if the span is at level 1, or its parent is one of `spans[..listed]`, and is around it.
+pub spec fn has_place(span: Span, spans: [Span], listed: Int) -> Bool {
+  at = span.parent else return span.level == 1
+  at < listed <= spans.size
+    and span.level == spans[at].level + 1
+    and span.level > 1
+    and spans[at].from <= span.from
+    and span.to <= spans[at].to
+}
+
 // Returns the spans in outline order: each is followed by those inside it, and then by later ones.
 // `terms_at` returns none for a level that can't be reached.
 pub fn nest(steps: [Step], toll: Toll, terms_at: pure fn(Size) -> Terms?) -> List<Span> {
+  claim every span in result { span.from < span.to <= steps.size }
+  claim every at in 0..result.size { has_place(result[at], result, at) }
+  claim every j in 0..result.size {
+    every i in 0..j { precedes(result[i], result[j]) }
+  }
+
   var spans = List<Span>()
 
   // The next span is last. This isn't a recursion, since a scale near 1 makes very many levels.
@@ -22,6 +43,22 @@ pub fn nest(steps: [Step], toll: Toll, terms_at: pure fn(Size) -> Terms?) -> Lis
   }
 
   while pending.pop() is some(span) {
+    invariant every each in spans { each.from < each.to <= steps.size }
+    invariant every each in pending { each.from < each.to <= steps.size }
+    invariant every at in 0..spans.size { has_place(spans[at], spans, at) }
+    invariant every each in pending { has_place(each, spans, spans.size) }
+    invariant every j in 0..spans.size {
+      every i in 0..j { precedes(spans[i], spans[j]) }
+    }
+
+    invariant every listed in spans {
+      every each in pending { precedes(listed, each) }
+    }
+
+    invariant every j in 0..pending.size {
+      every i in 0..j { pending[j].to < pending[i].from }
+    }
+
     parent = spans.size
     spans.push(span)
     level = span.level + 1
@@ -44,6 +81,12 @@ fn spans_in(
   toll: Toll,
 ) -> List<Span> {
   require bounds.to <= steps.size
+
+  claim every span in result { span.level == level and span.parent == parent }
+  claim every span in result { bounds.from <= span.from < span.to <= bounds.to }
+  claim every j in 0..result.size {
+    every i in 0..j { result[j].to < result[i].from }
+  }
 
   best_runs(steps, bounds, terms, toll).reversed().map(run => {
     var strength = 0.0

@@ -28,11 +28,22 @@ pub fn Terms.gain(self, step: Step) -> F64 {
 pub fn best_runs(steps: [Step], bounds: Run, terms: Terms, toll: Toll) -> List<Run> {
   require bounds.to <= steps.size
 
+  claim every run in result { bounds.from <= run.from < run.to <= bounds.to }
+  claim every j in 0..result.size {
+    every i in 0..j { result[i].to < result[j].from }
+  }
+
   var runs = List<Run>(), from = bounds.from, to = bounds.from
 
   // What the run that starts at `from` still has to gain before it's worth extending past `to`.
   var debt: F64 = toll
   for at in bounds.from..bounds.to {
+    invariant bounds.from <= from <= at and to <= at
+    invariant every run in runs { bounds.from <= run.from < run.to < from }
+    invariant every j in 0..runs.size {
+      every i in 0..j { runs[i].to < runs[j].from }
+    }
+
     debt -= terms.gain(steps[at])
     if debt < 0.0 {
       to = at + 1
