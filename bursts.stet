@@ -105,6 +105,17 @@ pub fn Outline.items(self, burst: Burst) -> [Size] {
 // Give the times in the unit that their clock resolves. Events that have the same time are taken to
 // be spread evenly across that one unit.
 pub fn in_times(times: [Int], options: Options = Options {}) -> Outline {
+  // The order has every event once, by time, and a burst starts and ends with its events.
+  claim result.order.size == times.size and is_permutation(result.order, positions(times.size))
+  claim every at in result.order { at < times.size }
+  claim every j in 0..times.size {
+    every i in 0..j { times[result.order[i]] <= times[result.order[j]] }
+  }
+
+  claim every burst in result.bursts {
+    burst.start == times[result.order[burst.first]] and burst.end == times[result.order[burst.last]]
+  }
+
   offsets = offsets_from_earliest(times)
   order = time_order(offsets)
   steps = gaps.steps_between(order.map(at => offsets[at]))
@@ -173,18 +184,33 @@ pub fn rank<K: Key + Copy + Owned>(outlines: Map<K, Outline>, level: Size = 1) -
 }
 
 // The search only sees these exact offsets, so shifting the times can't change how anything rounds.
-fn offsets_from_earliest(times: [Int]) -> List<u64> {
+internal fn offsets_from_earliest(times: [Int]) -> List<u64> {
+  claim result.size == times.size
+  claim if times.min() is some(earliest) {
+    every at in 0..times.size { result[at] == times[at] - earliest }
+  }
+
   earliest = times.min() else return []
   times.map(time => u64(i128(time) - earliest))
 }
 
 fn time_order(offsets: [u64]) -> List<Size> {
+  claim result.size == offsets.size and is_permutation(result, positions(offsets.size))
+  claim every at in result { at < offsets.size }
+  claim every j in 0..result.size {
+    every i in 0..j { offsets[result[i]] <= offsets[result[j]] }
+  }
+
   var order = positions(offsets.size)
   if not offsets.is_sorted() { order.sort_by(at => offsets[at]) }
   order
 }
 
-fn positions(count: Size) -> List<Size> { List.filled_by(count, at => Size(at)) }
+fn positions(count: Size) -> List<Size> {
+  claim result.size == count and every at in 0..count { result[at] == at }
+
+  List.filled_by(count, at => Size(at))
+}
 
 // The toll grows with the stream, since a longer one has more chance clumps.
 fn toll_for(step_count: Size, price: Price) -> Toll {
