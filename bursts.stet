@@ -100,6 +100,11 @@ pub fn Outline.items(self, burst: Burst) -> [Size] {
   @order[burst.first..=burst.last]
 }
 
+spec fn is_evenly_spaced(times: [Int], order: [Size]) -> Bool {
+  in_order = order.map(at => times.get(at) else 0)
+  every at in 1..in_order.size { in_order[at] - in_order[at - 1] == in_order[1] - in_order[0] }
+}
+
 // Finds the bursts among events that happened at these times, which may be in any order.
 //
 // Give the times in the unit that their clock resolves. Events that have the same time are taken to
@@ -115,6 +120,9 @@ pub fn in_times(times: [Int], options: Options = Options {}) -> Outline {
   claim every burst in result.bursts {
     burst.start == times[result.order[burst.first]] and burst.end == times[result.order[burst.last]]
   }
+
+  // Evenly spaced events produce no bursts.
+  claim if is_evenly_spaced(times, result.order) { result.bursts.is_empty() }
 
   offsets = offsets_from_earliest(times)
   order = time_order(offsets)

@@ -3,15 +3,29 @@
 
 import ./runs { Step, Terms }
 
+pub spec fn is_even(times: [u64]) -> Bool {
+  every at in 1..times.size { times[at] - times[at - 1] == times[1] - times[0] }
+}
+
 // Returns a step for each gap between these times, which are in order. Its exposure is its length,
 // in mean gaps.
 pub fn steps_between(times: [u64]) -> List<Step> {
+  claim result.size == max(times.size - 1, 0)
+  claim if is_even(times) {
+    every step in result { step.hits == 1.0 and step.exposure == 1.0 }
+  }
+
   gaps = gaps_between(times)
   shortest = gaps.min() else return []
 
   // Adding up only the excess makes the mean of equal gaps exact.
   var excess = 0.0
-  for gap in gaps { excess += gap - shortest }
+  for gap in gaps {
+    invariant if is_even(times) { excess == 0.0 }
+
+    excess += gap - shortest
+  }
+
   mean = shortest + excess / F64(gaps.size)
 
   gaps.map(gap => Step { hits: 1.0, exposure: gap / mean })
@@ -25,18 +39,60 @@ pub fn steps_between(times: [u64]) -> List<Step> {
 // - a steady stream stays steady on a clock that's too coarse for it
 // - it's never shorter than a gap inside either tick, so no burst ends partway through a tick
 fn gaps_between(times: [u64]) -> List<F64> {
+  claim result.size == max(times.size - 1, 0)
+  claim every gap in result { gap > 0.0 and gap.is_finite() }
+  claim if is_even(times) {
+    every gap in result { gap == result[0] }
+  }
+
   crowds = crowd_sizes(times)
   List.filled_by(max(times.size - 1, 0), at => {
-    elapsed = times[at + 1] - times[at]
-    empty_ticks = if elapsed == 0 { 0 } else { elapsed - 1 }
-    F64(empty_ticks) + 1.0 / F64(min(crowds[at], crowds[at + 1]))
+    gap_length(times[at + 1] - times[at], min(crowds[at], crowds[at + 1]))
   })
+}
+
+fn gap_length(elapsed: u64, smaller_crowd: Size) -> F64 {
+  require smaller_crowd > 0
+
+  claim result > 0.0 and result.is_finite()
+
+  empty_ticks = if elapsed == 0 { 0 } else { elapsed - 1 }
+  spacing = 1.0 / F64(smaller_crowd)
+  prove 1.0 <= F64(smaller_crowd) <= 1e18
+  prove 1e-19 <= spacing <= 1.0
+  to_float(empty_ticks) + spacing
+}
+
+// This is the same as F64(n), whose range the prover can't work out for so large a number.
+fn to_float(n: u64) -> F64 {
+  claim 0.0 <= result <= 1e20
+
+  F64(u32(n >> 32)) * 4_294_967_296.0 + F64(u32.wrap(n))
 }
 
 // Returns, for each event, how many events have its time.
 fn crowd_sizes(times: [u64]) -> List<Int> {
+  claim result.size == times.size and every crowd in result { 1 <= crowd <= times.size }
+  claim if every at in 1..times.size { times[at] != times[at - 1] } {
+    every crowd in result { crowd == 1 }
+  }
+
+  claim if every at in 1..times.size { times[at] == times[at - 1] } {
+    every crowd in result { crowd == times.size }
+  }
+
   var crowds = List<Int>()
   for at, time in times {
+    invariant crowds.size <= at and (at < times.size or crowds.size == at)
+    invariant every crowd in crowds { 1 <= crowd <= times.size }
+    invariant if every i in 1..times.size { times[i] != times[i - 1] } {
+      crowds.size == at and every crowd in crowds { crowd == 1 }
+    }
+
+    invariant if every i in 1..times.size { times[i] == times[i - 1] } {
+      (at == times.size or crowds.is_empty()) and every crowd in crowds { crowd == times.size }
+    }
+
     if at + 1 == times.size or times[at + 1] != time {
       crowd = at + 1 - crowds.size
       crowds.grow_by(crowd, crowd)
@@ -48,5 +104,15 @@ fn crowd_sizes(times: [u64]) -> List<Int> {
 
 // A gap x has the log-likelihood ln(rate) - rate * x, and a level's rate is scale^level.
 pub fn terms_at(level: Size, scale: F64) -> Terms {
-  Terms { reward: scale.ln(), penalty: (scale - 1.0) * scale.powi(level - 1) }
+  require scale > 1.0, scale.is_finite()
+
+  // A gap of the mean length never speaks for a burst.
+  claim if level == 1 { result.gain(Step { hits: 1.0, exposure: 1.0 }) <= 0.0 }
+
+  // The prover knows nothing of logarithms, so the fact that it needs is checked.
+  reward = scale.ln()
+  if not (0.0 <= reward <= scale - 1.0) { panic("ln(x) is from 0 to x - 1, for x above 1") }
+  penalty = (scale - 1.0) * scale.powi(level - 1)
+  prove if level == 1 { penalty == scale - 1.0 }
+  Terms { reward, penalty }
 }

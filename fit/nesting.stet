@@ -4,7 +4,7 @@
 // each level costs the same toll, and a step never gains more from a level than from the one below.
 // It needs no table of steps by levels, and only visits the levels that a step nearly reaches.
 
-import ./runs { Run, Step, Terms, Toll, best_runs }
+import ./runs { Run, Step, Terms, Toll, best_runs, gains_nothing }
 
 // A longest run of steps, `from..to`, that are all at `level` or above. `parent` is the position of
 // the span around it, in the list that they're both in.
@@ -34,6 +34,8 @@ pub fn nest(steps: [Step], toll: Toll, terms_at: pure fn(Size) -> Terms?) -> Lis
     every i in 0..j { precedes(result[i], result[j]) }
   }
 
+  claim if terms_at(1) is some(terms) and gains_nothing(steps, terms) { result.is_empty() }
+
   var spans = List<Span>()
 
   // The next span is last. This isn't a recursion, since a scale near 1 makes very many levels.
@@ -43,6 +45,10 @@ pub fn nest(steps: [Step], toll: Toll, terms_at: pure fn(Size) -> Terms?) -> Lis
   }
 
   while pending.pop() is some(span) {
+    invariant if terms_at(1) is some(first) and gains_nothing(steps, first) {
+      spans.is_empty() and pending.is_empty()
+    }
+
     invariant every each in spans { each.from < each.to <= steps.size }
     invariant every each in pending { each.from < each.to <= steps.size }
     invariant every at in 0..spans.size { has_place(spans[at], spans, at) }
@@ -87,6 +93,8 @@ fn spans_in(
   claim every j in 0..result.size {
     every i in 0..j { result[j].to < result[i].from }
   }
+
+  claim if gains_nothing(steps, terms) { result.is_empty() }
 
   best_runs(steps, bounds, terms, toll).reversed().map(run => {
     var strength = 0.0

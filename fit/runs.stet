@@ -20,6 +20,10 @@ pub fn Terms.gain(self, step: Step) -> F64 {
   step.hits * @reward - loss
 }
 
+pub spec fn gains_nothing(steps: [Step], terms: Terms) -> Bool {
+  every step in steps { terms.gain(step) <= 0.0 }
+}
+
 // Returns the runs inside `bounds`, in order, that gain the most in all after each pays the toll.
 // Where it makes no difference, a step is left out.
 //
@@ -33,11 +37,14 @@ pub fn best_runs(steps: [Step], bounds: Run, terms: Terms, toll: Toll) -> List<R
     every i in 0..j { result[i].to < result[j].from }
   }
 
+  claim if gains_nothing(steps, terms) { result.is_empty() }
+
   var runs = List<Run>(), from = bounds.from, to = bounds.from
 
   // What the run that starts at `from` still has to gain before it's worth extending past `to`.
   var debt: F64 = toll
   for at in bounds.from..bounds.to {
+    invariant if gains_nothing(steps, terms) { runs.is_empty() and to <= from and debt == toll }
     invariant bounds.from <= from <= at and to <= at
     invariant every run in runs { bounds.from <= run.from < run.to < from }
     invariant every j in 0..runs.size {
