@@ -148,6 +148,12 @@ pub fn in_times(times: [Int], options: Options = Options {}) -> Outline {
 // share of the items match. No level's share is over 1, so if half of all the items match or more,
 // use a scale below 2.
 pub fn in_batches(batches: [Batch], options: Options = Options {}) -> Outline fails InvalidBatch {
+  claim fails == any batch in batches { batch.matching < 0 or batch.matching > batch.total }
+  claim if succeeds {
+    result.order == positions(batches.size)
+      and every burst in result.bursts { burst.start == burst.first and burst.end == burst.last }
+  }
+
   if batches.find_where(batch => not (0 <= batch.matching <= batch.total)) is some(position) {
     fail InvalidBatch { position }
   }
@@ -180,11 +186,20 @@ pub data Ranked<K: Owned> { key: K, burst: Burst }
 // map's order, and then in time order. Strengths only compare fairly if the outlines were made with
 // the same scale.
 pub fn rank<K: Key + Copy + Owned>(outlines: Map<K, Outline>, level: Size = 1) -> List<Ranked<K>> {
+  claim every j in 0..result.size {
+    every i in 0..j { not (result[i].burst.strength < result[j].burst.strength) }
+  }
+
+  claim is_permutation(result, outlines.entry_list().flat_map(each => {
+    each.value.bursts
+      .filter(burst => burst.level == level)
+      .map(burst => Ranked { key: each.key, burst })
+  }))
+
   var ranking = List<Ranked<K>>()
   for key, outline in outlines {
-    for burst in outline.bursts {
-      if burst.level == level { ranking.push(Ranked { key, burst }) }
-    }
+    at_level = outline.bursts.filter(burst => burst.level == level)
+    ranking.append(at_level.map(burst => Ranked { key, burst }))
   }
 
   ranking.sort_by(entry => -entry.burst.strength)
