@@ -3,6 +3,8 @@
 
 pub module
 
+must only panic explicitly
+
 import ./fit/gaps
 import ./fit/nesting
 import ./fit/runs { Step, Toll }
@@ -237,5 +239,6 @@ fn positions(count: Size) -> List<Size> {
 
 // The toll grows with the stream, since a longer one has more chance clumps.
 fn toll_for(step_count: Size, price: Price) -> Toll {
-  if step_count == 0 { 0.0 } else { price * F64(step_count).ln() }
+  if step_count == 0 { return 0.0 }
+  Toll.of(price * F64(step_count).ln()) else panic("ln(n) is at least 0, for n from 1 up")
 }

@@ -105,6 +105,8 @@ fn spans_in(
 
 // Returns the level of each of `count` steps, given their spans in outline order.
 pub fn levels_of(spans: [Span], count: Size) -> List<Int> {
+  require every span in spans { span.to <= count }
+
   var levels = List.filled(count, 0)
   for span in spans {
     for at in span.from..span.to { levels[at] = span.level }
