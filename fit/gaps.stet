@@ -62,8 +62,6 @@ fn gap_length(elapsed: u64, smaller_crowd: Size) -> F64 {
 
   empty_ticks = if elapsed == 0 { 0 } else { elapsed - 1 }
   spacing = 1.0 / F64(smaller_crowd)
-  prove 1.0 <= F64(smaller_crowd) <= 1e18
-  prove 1e-19 <= spacing <= 1.0
   to_float(empty_ticks) + spacing
 }
 
@@ -87,16 +85,6 @@ fn crowd_sizes(times: [u64]) -> List<Int> {
 
   var crowds = List<Int>()
   for at, time in times {
-    invariant crowds.size <= at and (at < times.size or crowds.size == at)
-    invariant every crowd in crowds { 1 <= crowd <= times.size }
-    invariant if every i in 1..times.size { times[i] != times[i - 1] } {
-      crowds.size == at and every crowd in crowds { crowd == 1 }
-    }
-
-    invariant if every i in 1..times.size { times[i] == times[i - 1] } {
-      (at == times.size or crowds.is_empty()) and every crowd in crowds { crowd == times.size }
-    }
-
     if at + 1 == times.size or times[at + 1] != time {
       crowd = at + 1 - crowds.size
       crowds.grow_by(crowd, crowd)

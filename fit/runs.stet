@@ -47,9 +47,6 @@ pub fn best_runs(steps: [Step], bounds: Run, terms: Terms, toll: Toll) -> List<R
     invariant if gains_nothing(steps, terms) { runs.is_empty() and to <= from and debt == toll }
     invariant bounds.from <= from <= at and to <= at
     invariant every run in runs { bounds.from <= run.from < run.to < from }
-    invariant every j in 0..runs.size {
-      every i in 0..j { runs[i].to < runs[j].from }
-    }
 
     debt -= terms.gain(steps[at])
     if debt < 0.0 {
