@@ -99,6 +99,9 @@ spec fn is_inside(inner: Burst, outer: Burst) -> Bool {
 pub fn Outline.items(self, burst: Burst) -> [Size] {
   require burst.first <= burst.last < @order.size
 
+  claim result.size == burst.last - burst.first + 1
+  claim every at in burst.first..=burst.last { result[at - burst.first] == @order[at] }
+
   @order[burst.first..=burst.last]
 }
 
