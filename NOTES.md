@@ -17,4 +17,5 @@
 
 ## Other rules
 - A gap or batch that fits two levels equally well gets the lower one.
+- Where events share a tick, the gap to the next tick's events is the empty ticks between them, plus the wider of the two ticks' spacings.
 - An empty batch counts toward the n in the price. It can lie inside a burst, but never starts or ends one.

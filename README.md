@@ -1,2 +1,88 @@
 # bursts
-Finds nested periods of unusually frequent events, by Kleinberg's method.
+Finds nested periods of unusually frequent events, by Kleinberg's method ("Bursty and Hierarchical Structure in Streams", 2002). Every gap between events, or every batch of counts, gets an intensity level. A higher level has to fit well enough to pay a price for stepping up, which keeps chance clumps from counting.
+
+Add it to a Stet program with `stet add DIR local/bursts`, where DIR is this folder.
+
+```stet
+import local/bursts
+
+fn main() {
+  times = [0, 100, 200, 300, 310, 320, 330, 331, 332, 333, 334, 335, 336, 346, 356, 366, 500, 600]
+  outline = bursts.in_times(times)
+  for burst in outline.bursts {
+    indent = "  ".repeat(burst.level - 1)
+    Console.print("{indent}{burst.start} to {burst.end}: {outline.items(burst).size} events")
+  }
+}
+```
+```text
+300 to 366: 13 events
+  300 to 366: 13 events
+    330 to 336: 7 events
+```
+
+To compare keys, make an outline for each, and rank them:
+
+```stet
+import local/bursts { Batch, Outline }
+
+fn main() {
+  var outlines = Map<Text, Outline>()
+  for (word, weeks) in [("frost", [9, 1, 0, 1]), ("rain", [8, 9, 8, 7]), ("flood", [0, 1, 40, 2])] {
+    outlines[word] = bursts.in_batches(weeks.map(matching => Batch { matching, total: 200 }))
+  }
+
+  for entry in bursts.rank(outlines) {
+    Console.print("{entry.key} in week {entry.burst.start}: {entry.burst.strength.to_fixed(1)}")
+  }
+}
+```
+```text
+flood in week 2: 18.4
+frost in week 0: 3.6
+```
+
+demo/main.stet is a longer example.
+
+| Call | What it does |
+|-|-|
+| `in_times(times, options)` | Outlines the bursts among whole-number times, which may be in any order. |
+| `in_batches(batches, options)` | Outlines the stretches in which a larger share of the items match. It fails with `InvalidBatch` unless each batch has `0 <= matching <= total`. |
+| `outline.bursts` | Each burst, followed by those inside it. A burst has a `level`, `parent`, `start`, `end` and `strength`. |
+| `outline.items(burst)` | The positions of a burst's events or batches in your list, in time order. |
+| `outline.levels` | The level of each gap or batch, in time order. It's 0 outside all bursts. |
+| `rank(outlines, level)` | All the keys' bursts at one level, strongest first. By default that's level 1, the outermost. Ties keep the map's order. |
+
+A burst's strength is Kleinberg's weight: the natural logarithm of how much likelier its gaps or batches are at its level than at the level below. Only compare strengths that were found with the same scale.
+
+| Option | Default | What it means |
+|-|-|-|
+| `scale` | 2 | Each level is this many times as intense as the one below. It has to be above 1. Halving its distance from 1 about doubles the levels, and so the time and the number of bursts. Nothing limits those. |
+| `price` | 1 | Stepping up a level costs this times ln(n), for n gaps or batches. At 1, about one purely random stream in ten has a weak burst. At 1.5, about one in a thousand does. |
+
+Pass them as `bursts.Options { price: 1.5 }`. Check a number from outside with `bursts.Scale.of(x)` or `bursts.Price.of(x)`, which return none if it's out of range.
+
+## Good to know
+- **Give times in the unit that your clock resolves.** Events with the same time are taken to be spread evenly across that one unit. If whole days are passed as seconds, each day's events look like a crowd in one second.
+- **A stream is measured against itself,** from its first event to its last. A word that's used steadily for one hour, and never again, has no burst in its times. Use batches for keys that come and go.
+- **No level's share of a batch is over 100%.** If half of all the items match, or more, use a scale below 2.
+- **Size.** Two million shuffled times take about 0.2 s and 110 MB. Apart from the sort, time grows with the number of items times the levels that they reach.
+
+## What's proved
+- Every burst above level 1 lies wholly inside its parent, which is one level below.
+- Two bursts at one level never share an event or a batch, and bursts are listed in outline order.
+- Evenly spaced events produce no bursts, with any options. That includes events that are all simultaneous.
+- Shifting all the times by the same whole number moves each burst's start and end, and changes nothing else.
+- An outline's order has every item once, by time, and a burst's start and end are those of its first and last items.
+- Batches are refused exactly when one has impossible counts.
+- A ranking has each burst of the chosen level once, and none comes before a stronger one. This is checked for Text and Int keys.
+- No index or whole-number sum goes out of range, for any times or counts, as long as `items` is given one of the outline's own bursts.
+
+The proofs rest on two facts about logarithms, which are checked on every call that uses them.
+
+## What's only tested
+The proofs don't say that a burst is ever found. These are tested:
+- The levels cost the least that any could, and the bursts and their strengths follow from them. They're compared with a plain version of the paper's search.
+- A burst has all the events at one time or none of them, so bursts at one level don't share an instant either.
+- The search ends, on crowds of simultaneous events too.
+- Chance clumps seldom count, and ties in a ranking keep their order.
