@@ -10,7 +10,7 @@ pub spec fn is_even(times: [u64]) -> Bool {
 // Returns a step for each gap between these times, which are in order. Its exposure is its length,
 // in mean gaps.
 pub fn steps_between(times: [u64]) -> List<Step> {
-  require times.is_sorted()
+  proved require times.is_sorted()
 
   claim result.size == max(times.size - 1, 0)
   claim if is_even(times) {
@@ -41,7 +41,7 @@ pub fn steps_between(times: [u64]) -> List<Step> {
 // - a steady stream stays steady on a clock that's too coarse for it
 // - it's never shorter than a gap inside either tick, so no burst ends partway through a tick
 fn gaps_between(times: [u64]) -> List<F64> {
-  require times.is_sorted()
+  proved require times.is_sorted()
 
   claim result.size == max(times.size - 1, 0)
   claim every gap in result { gap > 0.0 and gap.is_finite() }
