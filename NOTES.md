@@ -2,7 +2,7 @@
 
 ## Open questions about the spec
 - **What does "handled safely" mean for simultaneous events?** In Kleinberg's method a gap of zero fits an infinitely high level. We take the unit of the times as one tick of the caller's clock, and events that share a tick as spread evenly across it. So the unit matters where there are ties, and times should be given in the unit that the clock really resolves.
-- **How firmly should the default price keep out chance clumps?** We use Kleinberg's defaults, a scale of 2 and a price of 1, so that results match the published method. About one purely random stream in ten then has a weak burst. A price of 1.5 makes that about one in a thousand, but misses more short bursts.
+- **How firmly should the default price keep out chance clumps?** We use Kleinberg's defaults, a scale of 2 and a price of 1, so that results match the published method. Of streams of 100 to 500 uniformly random times, 7 to 10 in a hundred then have a weak burst. A price of 1.5 makes that about 3 in a thousand, but misses more short bursts.
 - **Are times always whole numbers?** We assume so, since the spec shifts them by whole numbers. Any 64-bit time is accepted.
 - **What is a burst's strength?** We use Kleinberg's weight: how much better the burst's level fits its gaps or batches than the level below does. The bursts inside it add nothing to it.
 

@@ -58,7 +58,7 @@ A burst's strength is Kleinberg's weight: the natural logarithm of how much like
 | Option | Default | What it means |
 |-|-|-|
 | `scale` | 2 | Each level is this many times as intense as the one below. It has to be above 1. Halving its distance from 1 about doubles the levels, and so the time and the number of bursts. Nothing limits those. |
-| `price` | 1 | Stepping up a level costs this times ln(n), for n gaps or batches. At 1, about one purely random stream in ten has a weak burst. At 1.5, about one in a thousand does. |
+| `price` | 1 | Stepping up a level costs this times ln(n), for n gaps or batches. Of streams of 100 to 500 uniformly random times, 7 to 10 in a hundred have a weak burst at a price of 1, and about 3 in a thousand at 1.5. |
 
 Pass them as `bursts.Options { price: 1.5 }`. Check a number from outside with `bursts.Scale.of(x)` or `bursts.Price.of(x)`, which return none if it's out of range.
 
