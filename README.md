@@ -71,6 +71,7 @@ Pass them as `bursts.Options { price: 1.5 }`. Check a number from outside with `
 ## What's proved
 - Every burst above level 1 lies wholly inside its parent, which is one level below.
 - Two bursts at one level never share an event or a batch, and bursts are listed in outline order.
+- `levels` and `bursts` agree. Each gap or batch has the level of the highest burst that it's in, or else 0, and those on either side of a burst are at a lower level than it is.
 - Evenly spaced events produce no bursts, with any options. That includes events that are all simultaneous.
 - Shifting all the times by the same whole number moves each burst's start and end, and changes nothing else.
 - An outline's order has every item once, by time, and a burst's start and end are those of its first and last items.

@@ -90,6 +90,31 @@ pub type Outline {
     }
   }
 
+  // The levels and the bursts say the same thing, so either can be worked out from the other.
+  claim levels_agree(@levels, @bursts, @order.size - @levels.size)
+  claim every burst in @bursts { is_longest(burst, @levels, @order.size - @levels.size) }
+
+// True if `levels` gives each gap or batch the level of the highest burst that has it, or else 0.
+// A burst has `extra` more items than it has gaps or batches.
+spec fn levels_agree(levels: [Int], bursts: [Burst], extra: Int) -> Bool {
+  every at, level in levels {
+    (level == 0 or any burst in bursts { has_step(burst, at, extra) and burst.level == level })
+      and every burst in bursts {
+        if has_step(burst, at, extra) { burst.level <= level }
+      }
+  }
+}
+
+// True if the gaps or batches on either side of the burst are at a lower level.
+spec fn is_longest(burst: Burst, levels: [Int], extra: Int) -> Bool {
+  (levels.get(burst.first - 1) else 0) < burst.level
+    and (levels.get(burst.last + 1 - extra) else 0) < burst.level
+}
+
+spec fn has_step(burst: Burst, at: Int, extra: Int) -> Bool {
+  burst.first <= at and at + extra <= burst.last
+}
+
 spec fn is_inside(inner: Burst, outer: Burst) -> Bool {
   outer.first <= inner.first and inner.last <= outer.last
 }
@@ -126,6 +151,8 @@ pub fn in_times(times: [Int], options: Options = Options {}) -> Outline {
     burst.start == times[result.order[burst.first]] and burst.end == times[result.order[burst.last]]
   }
 
+  claim result.levels.size == max(times.size - 1, 0)
+
   // Evenly spaced events produce no bursts.
   claim if is_evenly_spaced(times, result.order) { result.bursts.is_empty() }
 
@@ -156,6 +183,7 @@ pub fn in_batches(batches: [Batch], options: Options = Options {}) -> Outline fa
   claim fails == any batch in batches { batch.matching < 0 or batch.matching > batch.total }
   claim if succeeds {
     result.order == positions(batches.size)
+      and result.levels.size == batches.size
       and every burst in result.bursts { burst.start == burst.first and burst.end == burst.last }
   }
 

@@ -106,10 +106,41 @@ fn spans_in(
 // Returns the level of each of `count` steps, given their spans in outline order.
 pub fn levels_of(spans: [Span], count: Size) -> List<Int> {
   require every span in spans { span.to <= count }
+  proved require every j in 0..spans.size {
+    every i in 0..j { precedes(spans[i], spans[j]) }
+  }
+
+  // A step's level is that of the highest span that it's in, or 0 if it's in none.
+  claim result.size == count
+  claim every span in spans {
+    every at in span.from..span.to { result[at] >= span.level }
+  }
+
+  claim every at in 0..count {
+    result[at] == 0 or any span in spans { span.from <= at < span.to and span.level == result[at] }
+  }
 
   var levels = List.filled(count, 0)
-  for span in spans {
-    for at in span.from..span.to { levels[at] = span.level }
+  for done, span in spans {
+    invariant levels.size == count
+    invariant every i in 0..done {
+      every at in spans[i].from..spans[i].to { levels[at] >= spans[i].level }
+    }
+
+    invariant every at in 0..count {
+      levels[at] == 0
+        or any each in spans { each.from <= at < each.to and each.level == levels[at] }
+    }
+
+    spec before = levels
+    for at in span.from..span.to {
+      invariant levels.size == count
+      invariant every k in 0..count {
+        levels[k] == if span.from <= k < at { span.level } else { before[k] }
+      }
+
+      levels[at] = span.level
+    }
   }
 
   levels
