@@ -72,14 +72,15 @@ Pass them as `bursts.Options { price: 1.5 }`. Check a number from outside with `
 - Every burst above level 1 lies wholly inside its parent, which is one level below.
 - Two bursts at one level never share an event or a batch, and bursts are listed in outline order.
 - `levels` and `bursts` agree. Each gap or batch has the level of the highest burst that it's in, or else 0, and those on either side of a burst are at a lower level than it is.
+- A burst's strength is a finite number above 0, and is more than the price of stepping up. The search checks the last of those for each burst, and leaves out one that only breaks even.
 - Evenly spaced events produce no bursts, with any options. That includes events that are all simultaneous.
 - Shifting all the times by the same whole number moves each burst's start and end, and changes nothing else.
 - An outline's order has every item once, by time, and a burst's start and end are those of its first and last items.
 - Batches are refused exactly when one has impossible counts.
-- A ranking has each burst of the chosen level once, and none comes before a stronger one. This is checked for Text and Int keys.
+- A ranking has each burst of the chosen level once, and each is at least as strong as all those after it. This is checked for Text and Int keys.
 - No index or whole-number sum goes out of range, for any times or counts, as long as `items` is given one of the outline's own bursts.
 
-The proofs rest on two facts about logarithms, which are checked on every call that uses them.
+The proofs rest on a few facts about logarithms, which are checked on every call that uses them.
 
 ## What's only tested
 The proofs don't say that a burst is ever found. These are tested:

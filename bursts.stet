@@ -5,6 +5,7 @@ pub module
 
 must only panic explicitly
 
+import ./fit/floats { to_float }
 import ./fit/gaps
 import ./fit/nesting
 import ./fit/runs { Step, Toll }
@@ -68,6 +69,9 @@ pub type Outline {
 }
   // Every burst has some items, so `items` accepts it.
   claim every burst in @bursts { burst.first <= burst.last < @order.size }
+
+  // A strength is never NaN or infinite, so any two can be compared.
+  claim every burst in @bursts { burst.strength > 0.0 and burst.strength.is_finite() }
 
   // Every burst lies wholly inside one at the level below.
   claim every burst in @bursts {
@@ -153,14 +157,22 @@ pub fn in_times(times: [Int], options: Options = Options {}) -> Outline {
 
   claim result.levels.size == max(times.size - 1, 0)
 
+  // A clump that can't pay the price of stepping up isn't a burst.
+  claim every burst in result.bursts {
+    burst.strength > options.price * F64(result.levels.size).ln()
+  }
+
   // Evenly spaced events produce no bursts.
   claim if is_evenly_spaced(times, result.order) { result.bursts.is_empty() }
 
   offsets = offsets_from_earliest(times)
   order = time_order(offsets)
-  steps = gaps.steps_between(order.map(at => offsets[at]))
+  sorted = order.map(at => offsets[at])
+  prove if is_evenly_spaced(times, order) { gaps.is_even(sorted) }
+  steps = gaps.steps_between(sorted)
   toll = toll_for(steps.size, options.price)
   spans = nesting.nest(steps, toll, level => gaps.terms_at(level, options.scale))
+  prove if gaps.is_even(sorted) { spans.is_empty() }
 
   // Gap i lies between events i and i + 1, so a burst has one more event than it has gaps.
   bursts = spans.map(span => Burst {
@@ -187,13 +199,18 @@ pub fn in_batches(batches: [Batch], options: Options = Options {}) -> Outline fa
       and every burst in result.bursts { burst.start == burst.first and burst.end == burst.last }
   }
 
+  // A clump that can't pay the price of stepping up isn't a burst.
+  claim if succeeds {
+    every burst in result.bursts { burst.strength > options.price * F64(batches.size).ln() }
+  }
+
   if batches.find_where(batch => not (0 <= batch.matching <= batch.total)) is some(position) {
     fail InvalidBatch { position }
   }
 
   steps = batches.map(batch => Step {
-    hits: F64(batch.matching),
-    exposure: F64(batch.total - batch.matching),
+    hits: to_float(u64(batch.matching)),
+    exposure: to_float(u64(batch.total - batch.matching)),
   })
 
   whole = shares.pooled(steps)
@@ -220,7 +237,7 @@ pub data Ranked<K: Owned> { key: K, burst: Burst }
 // the same scale.
 pub fn rank<K: Key + Copy + Owned>(outlines: Map<K, Outline>, level: Size = 1) -> List<Ranked<K>> {
   claim every j in 0..result.size {
-    every i in 0..j { not (result[i].burst.strength < result[j].burst.strength) }
+    every i in 0..j { result[i].burst.strength >= result[j].burst.strength }
   }
 
   claim is_permutation(result, outlines.entry_list().flat_map(each => {
@@ -270,6 +287,8 @@ fn positions(count: Size) -> List<Size> {
 
 // The toll grows with the stream, since a longer one has more chance clumps.
 fn toll_for(step_count: Size, price: Price) -> Toll {
+  claim if step_count > 0 { result == price * F64(step_count).ln() }
+
   if step_count == 0 { return 0.0 }
   Toll.of(price * F64(step_count).ln()) else panic("ln(n) is at least 0, for n from 1 up")
 }

@@ -1,7 +1,8 @@
 // The model for event times. At level 0, gaps are drawn from an exponential distribution with the
 // stream's own mean, and each level's events come `scale` times as often as those of the one below.
 
-import ./runs { Step, Terms }
+import ./floats { power, to_float }
+import ./runs { Step, Terms, reward_for }
 
 pub spec fn is_even(times: [u64]) -> Bool {
   every at in 1..times.size { times[at] - times[at - 1] == times[1] - times[0] }
@@ -18,19 +19,41 @@ pub fn steps_between(times: [u64]) -> List<Step> {
   }
 
   gaps = gaps_between(times)
-  shortest = gaps.min() else return []
+  if gaps.is_empty() { return [] }
+  mean = mean_of(gaps)
+  gaps.map(gap => step_for(gap, mean))
+}
+
+// A length of time, in ticks. The shortest is one tick, shared by the most events that there can
+// be.
+type Length = F64 where 1e-17 <= it <= 1e20
+
+fn mean_of(gaps: [Length]) -> F64 {
+  require not gaps.is_empty()
+
+  claim result >= 1e-17
+  claim if every gap in gaps { gap == gaps[0] } { result == gaps[0] }
 
   // Adding up only the excess makes the mean of equal gaps exact.
+  shortest = gaps.min() else never
   var excess = 0.0
   for gap in gaps {
-    invariant if is_even(times) { excess == 0.0 }
+    invariant if every each in gaps { each == gaps[0] } { excess == 0.0 }
+    invariant excess >= 0.0
 
     excess += gap - shortest
   }
 
-  mean = shortest + excess / F64(gaps.size)
+  shortest + excess / F64(gaps.size)
+}
 
-  gaps.map(gap => Step { hits: 1.0, exposure: gap / mean })
+fn step_for(gap: Length, mean: F64) -> Step {
+  require mean >= 1e-17
+
+  claim result.hits == 1.0
+  claim if gap == mean { result.exposure == 1.0 }
+
+  Step { hits: 1.0, exposure: gap / mean }
 }
 
 // Returns the length of each gap, in ticks. None is 0, which would fit an infinitely high level.
@@ -40,11 +63,10 @@ pub fn steps_between(times: [u64]) -> List<Step> {
 // - between two events that are alone in their ticks, it's just the difference of their times
 // - a steady stream stays steady on a clock that's too coarse for it
 // - it's never shorter than a gap inside either tick, so no burst ends partway through a tick
-fn gaps_between(times: [u64]) -> List<F64> {
+fn gaps_between(times: [u64]) -> List<Length> {
   proved require times.is_sorted()
 
   claim result.size == max(times.size - 1, 0)
-  claim every gap in result { gap > 0.0 and gap.is_finite() }
   claim if is_even(times) {
     every gap in result { gap == result[0] }
   }
@@ -55,21 +77,12 @@ fn gaps_between(times: [u64]) -> List<F64> {
   })
 }
 
-fn gap_length(elapsed: u64, smaller_crowd: Size) -> F64 {
+fn gap_length(elapsed: u64, smaller_crowd: Size) -> Length {
   require smaller_crowd > 0
-
-  claim result > 0.0 and result.is_finite()
 
   empty_ticks = if elapsed == 0 { 0 } else { elapsed - 1 }
   spacing = 1.0 / F64(smaller_crowd)
   to_float(empty_ticks) + spacing
-}
-
-// This is the same as F64(n), whose range the prover can't work out for so large a number.
-fn to_float(n: u64) -> F64 {
-  claim 0.0 <= result <= 1e20
-
-  F64(u32(n >> 32)) * 4_294_967_296.0 + F64(u32.wrap(n))
 }
 
 // Returns, for each event, how many events have its time.
@@ -96,15 +109,13 @@ fn crowd_sizes(times: [u64]) -> List<Int> {
 
 // A gap x has the log-likelihood ln(rate) - rate * x, and a level's rate is scale^level.
 pub fn terms_at(level: Size, scale: F64) -> Terms {
-  require scale > 1.0, scale.is_finite()
+  require level > 0, scale > 1.0, scale.is_finite()
 
   // A gap of the mean length never speaks for a burst.
   claim if level == 1 { result.gain(Step { hits: 1.0, exposure: 1.0 }) <= 0.0 }
 
-  // The prover knows nothing of logarithms, so the fact that it needs is checked.
-  reward = scale.ln()
-  if not (0.0 <= reward <= scale - 1.0) { panic("ln(x) is from 0 to x - 1, for x above 1") }
-  penalty = (scale - 1.0) * scale.powi(level - 1)
+  reward = reward_for(scale)
+  penalty = (scale - 1.0) * power(scale, level - 1)
   prove if level == 1 { penalty == scale - 1.0 }
   Terms { reward, penalty }
 }

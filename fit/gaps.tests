@@ -23,7 +23,3 @@ test "a level's terms are the difference of two log-likelihoods" {
   gain = terms_at(2, 3.0).gain(Step { hits: 1.0, exposure: 0.1 })
   expect gain.is_near((F64(9).ln() - 0.9) - (F64(3).ln() - 0.3), 1e-12)
 }
-
-test "a number converts as it does with F64" (n: u64) {
-  expect to_float(n) == F64(n) and to_float(~n) == F64(~n)
-}

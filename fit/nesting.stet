@@ -10,6 +10,12 @@ import ./runs { Run, Step, Terms, Toll, best_runs, gains_nothing }
 // the span around it, in the list that they're both in.
 pub data Span { level: Size, parent: Size?, from: Size, to: Size, strength: F64 }
 
+pub type Level = Size where it > 0
+
+pub spec fn pays(span: Span, toll: Toll) -> Bool {
+  span.strength > toll and span.strength.is_finite()
+}
+
 // True if `a` may be listed before `b`, because it's well before it or is around it.
 pub spec fn precedes(a: Span, b: Span) -> Bool {
   a.to < b.from or (a.level < b.level and a.from <= b.from and b.to <= a.to)
@@ -27,8 +33,9 @@ pub spec fn has_place(span: Span, spans: [Span], listed: Int) -> Bool {
 
 // Returns the spans in outline order: each is followed by those inside it, and then by later ones.
 // `terms_at` returns none for a level that can't be reached.
-pub fn nest(steps: [Step], toll: Toll, terms_at: pure fn(Size) -> Terms?) -> List<Span> {
+pub fn nest(steps: [Step], toll: Toll, terms_at: pure fn(Level) -> Terms?) -> List<Span> {
   claim every span in result { span.from < span.to <= steps.size }
+  claim every span in result { pays(span, toll) }
   claim every at in 0..result.size { has_place(result[at], result, at) }
   claim every j in 0..result.size {
     every i in 0..j { precedes(result[i], result[j]) }
@@ -51,6 +58,8 @@ pub fn nest(steps: [Step], toll: Toll, terms_at: pure fn(Size) -> Terms?) -> Lis
 
     invariant every each in spans { each.from < each.to <= steps.size }
     invariant every each in pending { each.from < each.to <= steps.size }
+    invariant every each in spans { pays(each, toll) }
+    invariant every each in pending { pays(each, toll) }
     invariant every at in 0..spans.size { has_place(spans[at], spans, at) }
     invariant every each in pending { has_place(each, spans, spans.size) }
     invariant every j in 0..spans.size {
@@ -90,17 +99,36 @@ fn spans_in(
 
   claim every span in result { span.level == level and span.parent == parent }
   claim every span in result { bounds.from <= span.from < span.to <= bounds.to }
+  claim every span in result { pays(span, toll) }
   claim every j in 0..result.size {
     every i in 0..j { result[j].to < result[i].from }
   }
 
   claim if gains_nothing(steps, terms) { result.is_empty() }
 
-  best_runs(steps, bounds, terms, toll).reversed().map(run => {
-    var strength = 0.0
-    for step in steps[run.from..run.to] { strength += terms.gain(step) }
+  var spans = best_runs(steps, bounds, terms, toll).reversed().map(run => {
+    strength = total_gain(steps[run.from..run.to], terms)
     Span { level, parent, from: run.from, to: run.to, strength }
   })
+
+  // The search takes each gain off the toll, which rounds differently from adding them up. So it
+  // can choose a run that only breaks even, and a tie goes to the lower level.
+  spans.retain(span => span.strength > toll)
+  spans
+}
+
+fn total_gain(steps: [Step], terms: Terms) -> F64 {
+  claim result <= 1e40
+
+  var total = 0.0
+  for step in steps {
+    // One more gain is too small to change a sum this large.
+    invariant total <= 1e40
+
+    total += terms.gain(step)
+  }
+
+  total
 }
 
 // Returns the level of each of `count` steps, given their spans in outline order.

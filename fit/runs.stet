@@ -1,11 +1,19 @@
 // Chooses the stretches of a stream that are worth raising by one level.
 
 // The evidence in one gap or batch. Hits speak for a higher level, and exposure speaks against it.
-pub data Step { hits: F64, exposure: F64 }
+pub data Step { hits: Hits, exposure: Exposure }
+
+// A batch has no more hits than an Int can count.
+pub type Hits = F64 where 0.0 <= it <= 2e19
+pub type Exposure = F64 where it >= 0.0 and it.is_finite()
 
 // How a level's log-likelihood differs from that of the level below. It gains `reward` for each
 // hit, and loses `penalty` for each unit of exposure.
-pub data Terms { reward: F64, penalty: F64 }
+pub data Terms { reward: Reward, penalty: Penalty }
+
+// No finite number has a logarithm above 710.
+pub type Reward = F64 where 0.0 <= it <= 710.0
+pub type Penalty = F64 where it >= 0.0
 
 // The cost of stepping up by one level. Stepping down is free.
 pub type Toll = F64 where it >= 0.0
@@ -13,8 +21,25 @@ pub type Toll = F64 where it >= 0.0
 // The steps in `from..to`.
 pub data Run { from: Size, to: Size }
 
+// Each level makes a hit `scale` times as likely.
+pub fn reward_for(scale: F64) -> Reward {
+  require scale > 1.0, scale.is_finite()
+
+  claim result <= scale - 1.0
+
+  // The prover knows nothing of logarithms, so the facts that it needs are checked.
+  reward = scale.ln()
+  if not (0.0 <= reward <= 710.0 and reward <= scale - 1.0) {
+    panic("ln(x) is from 0 to 710, and at most x - 1, for a finite x above 1")
+  }
+
+  reward
+}
+
 // Returns how much better the level fits this step than the level below does.
 pub fn Terms.gain(self, step: Step) -> F64 {
+  claim result <= 1e23
+
   // The penalty is infinite at a level where every item has to match, and 0 times that is NaN.
   loss = if step.exposure == 0.0 { 0.0 } else { step.exposure * @penalty }
   step.hits * @reward - loss

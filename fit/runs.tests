@@ -1,8 +1,8 @@
-// With these terms, a step's gain is just its hits.
-const plain = Terms { reward: 1.0, penalty: 0.0 }
+// With these terms, a step's gain is just its hits less its exposure.
+const plain = Terms { reward: 1.0, penalty: 1.0 }
 
 fn runs_of(gains: [Int], toll: u8) -> List<(Int, Int)> {
-  steps = gains.map(gain => Step { hits: F64(gain), exposure: 0.0 })
+  steps = gains.map(gain => Step { hits: F64(max(gain, 0)), exposure: F64(max(-gain, 0)) })
   runs = best_runs(steps, Run { from: 0, to: steps.size }, plain, F64(toll))
   runs.map(run => (Int(run.from), Int(run.to)))
 }

@@ -2,11 +2,14 @@
 // and each level's share is `scale` times that of the one below. A step's hits are its matching
 // items, and its exposure is its other items.
 
-import ./runs { Step, Terms }
+import ./floats { power }
+import ./runs { Penalty, Step, Terms, reward_for }
 
-// Returns the whole stream as one step.
-pub fn pooled(steps: [Step]) -> Step {
-  var whole = Step { hits: 0.0, exposure: 0.0 }
+// The sums of a whole stream's steps.
+pub data Totals { hits: F64, exposure: F64 }
+
+pub fn pooled(steps: [Step]) -> Totals {
+  var whole = Totals { hits: 0.0, exposure: 0.0 }
   for step in steps {
     whole.hits += step.hits
     whole.exposure += step.exposure
@@ -19,13 +22,16 @@ pub fn pooled(steps: [Step]) -> Step {
 //
 // At a share p, a batch has the log-likelihood hits * ln(p) + exposure * ln(1 - p), plus a term
 // that's the same at every level.
-pub fn terms_at(level: Size, scale: F64, whole: Step) -> Terms? {
+pub fn terms_at(level: Size, scale: F64, whole: Totals) -> Terms? {
+  require level > 0, scale > 1.0, scale.is_finite()
+
   // These are the counts that the level below would expect of the whole stream. Counts keep a share
   // of exactly 1 from rounding to either side, as 1/49 * 49 would.
-  matching = whole.hits * scale.powi(level - 1)
+  matching = whole.hits * power(scale, level - 1)
   others = whole.exposure - (matching - whole.hits)
 
   added = matching * (scale - 1.0)
-  if added == 0.0 or added > others { return none }
-  Terms { reward: scale.ln(), penalty: -(-added / others).log1p() }
+  if not (0.0 < added <= others) { return none }
+  penalty = Penalty.of(-(-added / others).log1p()) else panic("ln(x) is at most 0, for x up to 1")
+  Terms { reward: reward_for(scale), penalty }
 }

@@ -29,6 +29,13 @@ test "strength is what a burst's level gains over the one below" {
   expect outline.bursts[0].strength.is_near(20.0 * (F64(2).ln() - 10.0 / 50.0), 1e-9)
 }
 
+test "a clump that only just covers the price isn't a burst" {
+  // Rounding once let this through, with a strength that was exactly the price of stepping up.
+  times = [3, 6, 8, 9, 17, 25]
+  expect in_times(times, Options { price: 0.4447547634570721 }).bursts == []
+  expect in_times(times, Options { price: 0.4447547634570 }).levels == [1, 1, 1, 0, 0]
+}
+
 test "items are positions in the caller's list, whatever its order" {
   outline = in_times([300, 202, 0, 200, 100, 204, 201, 400, 203])
   expect outline.items(outline.bursts[0]) == [3, 6, 1, 8, 5]
