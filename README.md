@@ -69,8 +69,9 @@ Pass them as `bursts.Options { price: 1.5 }`. Check a number from outside with `
 - **Size.** Two million shuffled times take about 0.2 s and 110 MB. Apart from the sort, time grows with the number of items times the levels that they reach.
 
 ## What's proved
-- Every burst above level 1 lies wholly inside its parent, which is one level below.
-- Two bursts at one level never share an event or a batch, and bursts are listed in outline order.
+- Every burst above level 1 lies wholly inside its parent, by items and by time, and that is one level below.
+- Two bursts at one level never share an event, a batch or an instant: one ends before the other starts. Bursts are listed in outline order.
+- A burst has exactly the events from its start to its end, and so all the events at one time or none of them.
 - `levels` and `bursts` agree. Each gap or batch has the level of the highest burst that it's in, or else 0, and those on either side of a burst are at a lower level than it is.
 - A burst's strength is a finite number above 0, and is more than the price of stepping up. The search checks the last of those for each burst, and leaves out one that only breaks even.
 - Evenly spaced events produce no bursts, with any options. That includes events that are all simultaneous.
@@ -85,6 +86,5 @@ The proofs rest on a few facts about logarithms, which are checked on every call
 ## What's only tested
 The proofs don't say that a burst is ever found. These are tested:
 - The levels cost the least that any could, and the bursts and their strengths follow from them. They're compared with a plain version of the paper's search.
-- A burst has all the events at one time or none of them, so bursts at one level don't share an instant either.
 - The search ends, on crowds of simultaneous events too.
 - Chance clumps seldom count, and ties in a ranking keep their order.

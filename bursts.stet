@@ -68,7 +68,9 @@ pub type Outline {
   pub readonly order: List<Size>,
 }
   // Every burst has some items, so `items` accepts it.
-  claim every burst in @bursts { burst.first <= burst.last < @order.size }
+  claim every burst in @bursts {
+    burst.first <= burst.last < @order.size and burst.start <= burst.end
+  }
 
   // A strength is never NaN or infinite, so any two can be compared.
   claim every burst in @bursts { burst.strength > 0.0 and burst.strength.is_finite() }
@@ -89,7 +91,7 @@ pub type Outline {
   // others, and so none at its own level.
   claim every j in 0..@bursts.size {
     every i in 0..j {
-      @bursts[i].last < @bursts[j].first
+      is_before(@bursts[i], @bursts[j])
         or (@bursts[i].level < @bursts[j].level and is_inside(@bursts[j], @bursts[i]))
     }
   }
@@ -120,8 +122,13 @@ spec fn has_step(burst: Burst, at: Int, extra: Int) -> Bool {
 }
 
 spec fn is_inside(inner: Burst, outer: Burst) -> Bool {
-  outer.first <= inner.first and inner.last <= outer.last
+  outer.first <= inner.first
+    and inner.last <= outer.last
+    and outer.start <= inner.start
+    and inner.end <= outer.end
 }
+
+spec fn is_before(a: Burst, b: Burst) -> Bool { a.last < b.first and a.end < b.start }
 
 // Returns the positions of a burst's events or batches in the list that was searched, in time
 // order. The burst has to be one of this outline's.
@@ -155,6 +162,13 @@ pub fn in_times(times: [Int], options: Options = Options {}) -> Outline {
     burst.start == times[result.order[burst.first]] and burst.end == times[result.order[burst.last]]
   }
 
+  // A burst has every event from its start to its end, so it never splits simultaneous events.
+  claim every burst in result.bursts {
+    every at in 0..times.size {
+      (burst.first <= at <= burst.last) == (burst.start <= times[result.order[at]] <= burst.end)
+    }
+  }
+
   claim result.levels.size == max(times.size - 1, 0)
 
   // A clump that can't pay the price of stepping up isn't a burst.
@@ -169,10 +183,14 @@ pub fn in_times(times: [Int], options: Options = Options {}) -> Outline {
   order = time_order(offsets)
   sorted = order.map(at => offsets[at])
   prove if is_evenly_spaced(times, order) { gaps.is_even(sorted) }
-  steps = gaps.steps_between(sorted)
-  toll = toll_for(steps.size, options.price)
-  spans = nesting.nest(steps, toll, level => gaps.terms_at(level, options.scale))
-  prove if gaps.is_even(sorted) { spans.is_empty() }
+  gap_count = max(times.size - 1, 0)
+  spans = gaps.spans_between(sorted, options.scale, toll_for(gap_count, options.price))
+  prove every span in spans {
+    every at in 0..times.size {
+      (span.from <= at <= span.to)
+        == (times[order[span.from]] <= times[order[at]] <= times[order[span.to]])
+    }
+  }
 
   // Gap i lies between events i and i + 1, so a burst has one more event than it has gaps.
   bursts = spans.map(span => Burst {
@@ -185,7 +203,7 @@ pub fn in_times(times: [Int], options: Options = Options {}) -> Outline {
     strength: span.strength,
   })
 
-  Outline { bursts, levels: nesting.levels_of(spans, steps.size), order }
+  Outline { bursts, levels: nesting.levels_of(spans, gap_count), order }
 }
 
 // Finds the bursts among batches, which are in time order. A burst is a stretch in which a larger

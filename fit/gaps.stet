@@ -2,15 +2,33 @@
 // stream's own mean, and each level's events come `scale` times as often as those of the one below.
 
 import ./floats { power, to_float }
-import ./runs { Step, Terms, reward_for }
+import ./nesting { Span, is_outline, nest }
+import ./runs { Step, Terms, Toll, is_no_worse, reward_for }
 
 pub spec fn is_even(times: [u64]) -> Bool {
   every at in 1..times.size { times[at] - times[at - 1] == times[1] - times[0] }
 }
 
+// Returns the spans of the gaps between these times, which are in order.
+pub fn spans_between(times: [u64], scale: F64, toll: Toll) -> List<Span> {
+  require scale > 1.0, scale.is_finite()
+  proved require times.is_sorted()
+
+  claim is_outline(result, max(times.size - 1, 0), toll)
+  claim if is_even(times) { result.is_empty() }
+
+  // A span never starts or ends partway through a tick.
+  claim every span in result {
+    (span.from == 0 or times[span.from - 1] < times[span.from])
+      and (span.to == times.size - 1 or times[span.to] < times[span.to + 1])
+  }
+
+  nest(steps_between(times), toll, level => terms_at(level, scale))
+}
+
 // Returns a step for each gap between these times, which are in order. Its exposure is its length,
 // in mean gaps.
-pub fn steps_between(times: [u64]) -> List<Step> {
+fn steps_between(times: [u64]) -> List<Step> {
   proved require times.is_sorted()
 
   claim result.size == max(times.size - 1, 0)
@@ -18,10 +36,25 @@ pub fn steps_between(times: [u64]) -> List<Step> {
     every step in result { step.hits == 1.0 and step.exposure == 1.0 }
   }
 
+  // A gap between simultaneous events is no longer than those on either side.
+  claim every at in 1..result.size {
+    (times[at - 1] != times[at] or is_no_worse(result[at - 1], result[at]))
+      and (times[at] != times[at + 1] or is_no_worse(result[at], result[at - 1]))
+  }
+
   gaps = gaps_between(times)
   if gaps.is_empty() { return [] }
   mean = mean_of(gaps)
-  gaps.map(gap => step_for(gap, mean))
+  steps = List.filled_by(gaps.size, at => step_for(gaps[at], mean))
+  prove every at in 1..gaps.size {
+    (gaps[at - 1] > gaps[at] or is_no_worse(steps[at - 1], steps[at]))
+      and (gaps[at] > gaps[at - 1] or is_no_worse(steps[at], steps[at - 1]))
+  } by {
+    shorter_is_no_worse(gaps[at - 1], gaps[at], mean)
+    shorter_is_no_worse(gaps[at], gaps[at - 1], mean)
+  }
+
+  steps
 }
 
 // A length of time, in ticks. The shortest is one tick, shared by the most events that there can
@@ -71,14 +104,46 @@ fn gaps_between(times: [u64]) -> List<Length> {
     every gap in result { gap == result[0] }
   }
 
+  claim every at in 1..result.size {
+    (times[at - 1] != times[at] or result[at - 1] <= result[at])
+      and (times[at] != times[at + 1] or result[at] <= result[at - 1])
+  }
+
   crowds = crowd_sizes(times)
-  List.filled_by(max(times.size - 1, 0), at => {
+  gaps = List.filled_by(max(times.size - 1, 0), at => {
     gap_length(times[at + 1] - times[at], min(crowds[at], crowds[at + 1]))
   })
+
+  prove every at in 1..gaps.size { times[at - 1] != times[at] or gaps[at - 1] <= gaps[at] } by {
+    a_tie_is_shortest(crowds[at], times[at + 1] - times[at], min(crowds[at], crowds[at + 1]))
+  }
+
+  prove every at in 1..gaps.size { times[at] != times[at + 1] or gaps[at] <= gaps[at - 1] } by {
+    a_tie_is_shortest(crowds[at], times[at] - times[at - 1], min(crowds[at - 1], crowds[at]))
+  }
+
+  gaps
+}
+
+proof fn a_tie_is_shortest(crowd: Size, elapsed: u64, smaller_crowd: Size) {
+  require 0 < smaller_crowd <= crowd
+
+  claim gap_length(0, crowd) <= gap_length(elapsed, smaller_crowd)
+
+  prove 1.0 / F64(crowd) <= 1.0 / F64(smaller_crowd)
+}
+
+proof fn shorter_is_no_worse(a: Length, b: Length, mean: F64) {
+  require mean >= 1e-17
+
+  claim if a <= b { is_no_worse(step_for(a, mean), step_for(b, mean)) }
 }
 
 fn gap_length(elapsed: u64, smaller_crowd: Size) -> Length {
   require smaller_crowd > 0
+
+  claim result >= 1.0 / F64(smaller_crowd)
+  claim if elapsed == 0 { result == 1.0 / F64(smaller_crowd) }
 
   empty_ticks = if elapsed == 0 { 0 } else { elapsed - 1 }
   spacing = 1.0 / F64(smaller_crowd)
@@ -88,6 +153,7 @@ fn gap_length(elapsed: u64, smaller_crowd: Size) -> Length {
 // Returns, for each event, how many events have its time.
 fn crowd_sizes(times: [u64]) -> List<Int> {
   claim result.size == times.size and every crowd in result { 1 <= crowd <= times.size }
+  claim every at in 1..times.size { times[at] != times[at - 1] or result[at] == result[at - 1] }
   claim if every at in 1..times.size { times[at] != times[at - 1] } {
     every crowd in result { crowd == 1 }
   }
@@ -98,6 +164,11 @@ fn crowd_sizes(times: [u64]) -> List<Int> {
 
   var crowds = List<Int>()
   for at, time in times {
+    invariant crowds.size == 0
+      or crowds.size == times.size
+      or times[crowds.size] != times[crowds.size - 1]
+    invariant every k in 1..crowds.size { times[k] != times[k - 1] or crowds[k] == crowds[k - 1] }
+
     if at + 1 == times.size or times[at + 1] != time {
       crowd = at + 1 - crowds.size
       crowds.grow_by(crowd, crowd)
@@ -108,7 +179,7 @@ fn crowd_sizes(times: [u64]) -> List<Int> {
 }
 
 // A gap x has the log-likelihood ln(rate) - rate * x, and a level's rate is scale^level.
-pub fn terms_at(level: Size, scale: F64) -> Terms {
+fn terms_at(level: Size, scale: F64) -> Terms {
   require level > 0, scale > 1.0, scale.is_finite()
 
   // A gap of the mean length never speaks for a burst.

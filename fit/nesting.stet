@@ -4,7 +4,7 @@
 // each level costs the same toll, and a step never gains more from a level than from the one below.
 // It needs no table of steps by levels, and only visits the levels that a step nearly reaches.
 
-import ./runs { Run, Step, Terms, Toll, best_runs, gains_nothing }
+import ./runs { Run, Step, Terms, Toll, best_runs, gains_nothing, is_fair_cut }
 
 // A longest run of steps, `from..to`, that are all at `level` or above. `parent` is the position of
 // the span around it, in the list that they're both in.
@@ -14,6 +14,11 @@ pub type Level = Size where it > 0
 
 pub spec fn pays(span: Span, toll: Toll) -> Bool {
   span.strength > toll and span.strength.is_finite()
+}
+
+// True if the span doesn't stop short of a step that's as good as the one at its edge.
+pub spec fn has_fair_edges(steps: [Step], from: Int, to: Int) -> Bool {
+  is_fair_cut(steps, from, from - 1) and is_fair_cut(steps, to - 1, to)
 }
 
 // True if `a` may be listed before `b`, because it's well before it or is around it.
@@ -31,16 +36,21 @@ pub spec fn has_place(span: Span, spans: [Span], listed: Int) -> Bool {
     and span.to <= spans[at].to
 }
 
+// True if these are nested spans of `count` steps, in outline order, and each pays the toll.
+pub spec fn is_outline(spans: [Span], count: Int, toll: Toll) -> Bool {
+  every at, span in spans {
+    span.from < span.to <= count
+      and pays(span, toll)
+      and has_place(span, spans, at)
+      and every before in 0..at { precedes(spans[before], span) }
+  }
+}
+
 // Returns the spans in outline order: each is followed by those inside it, and then by later ones.
 // `terms_at` returns none for a level that can't be reached.
 pub fn nest(steps: [Step], toll: Toll, terms_at: pure fn(Level) -> Terms?) -> List<Span> {
-  claim every span in result { span.from < span.to <= steps.size }
-  claim every span in result { pays(span, toll) }
-  claim every at in 0..result.size { has_place(result[at], result, at) }
-  claim every j in 0..result.size {
-    every i in 0..j { precedes(result[i], result[j]) }
-  }
-
+  claim is_outline(result, steps.size, toll)
+  claim every span in result { has_fair_edges(steps, span.from, span.to) }
   claim if terms_at(1) is some(terms) and gains_nothing(steps, terms) { result.is_empty() }
 
   var spans = List<Span>()
@@ -60,6 +70,8 @@ pub fn nest(steps: [Step], toll: Toll, terms_at: pure fn(Level) -> Terms?) -> Li
     invariant every each in pending { each.from < each.to <= steps.size }
     invariant every each in spans { pays(each, toll) }
     invariant every each in pending { pays(each, toll) }
+    invariant every each in spans { has_fair_edges(steps, each.from, each.to) }
+    invariant every each in pending { has_fair_edges(steps, each.from, each.to) }
     invariant every at in 0..spans.size { has_place(spans[at], spans, at) }
     invariant every each in pending { has_place(each, spans, spans.size) }
     invariant every j in 0..spans.size {
@@ -105,6 +117,9 @@ fn spans_in(
   }
 
   claim if gains_nothing(steps, terms) { result.is_empty() }
+  claim if has_fair_edges(steps, bounds.from, bounds.to) {
+    every span in result { has_fair_edges(steps, span.from, span.to) }
+  }
 
   var spans = best_runs(steps, bounds, terms, toll).reversed().map(run => {
     strength = total_gain(steps[run.from..run.to], terms)
@@ -133,7 +148,7 @@ fn total_gain(steps: [Step], terms: Terms) -> F64 {
 
 // Returns the level of each of `count` steps, given their spans in outline order.
 pub fn levels_of(spans: [Span], count: Size) -> List<Int> {
-  require every span in spans { span.to <= count }
+  proved require every span in spans { span.from <= span.to <= count }
   proved require every j in 0..spans.size {
     every i in 0..j { precedes(spans[i], spans[j]) }
   }
@@ -160,15 +175,7 @@ pub fn levels_of(spans: [Span], count: Size) -> List<Int> {
         or any each in spans { each.from <= at < each.to and each.level == levels[at] }
     }
 
-    spec before = levels
-    for at in span.from..span.to {
-      invariant levels.size == count
-      invariant every k in 0..count {
-        levels[k] == if span.from <= k < at { span.level } else { before[k] }
-      }
-
-      levels[at] = span.level
-    }
+    levels[span.from..span.to].fill(span.level)
   }
 
   levels

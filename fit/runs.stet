@@ -40,13 +40,48 @@ pub fn reward_for(scale: F64) -> Reward {
 pub fn Terms.gain(self, step: Step) -> F64 {
   claim result <= 1e23
 
+  step.hits * @reward - @loss(step)
+}
+
+fn Terms.loss(self, step: Step) -> F64 {
+  claim result >= 0.0
+
   // The penalty is infinite at a level where every item has to match, and 0 times that is NaN.
-  loss = if step.exposure == 0.0 { 0.0 } else { step.exposure * @penalty }
-  step.hits * @reward - loss
+  if step.exposure == 0.0 { 0.0 } else { step.exposure * @penalty }
 }
 
 pub spec fn gains_nothing(steps: [Step], terms: Terms) -> Bool {
   every step in steps { terms.gain(step) <= 0.0 }
+}
+
+// True if `a` speaks for a higher level at least as well as `b` does, whatever the terms.
+pub spec fn is_no_worse(a: Step, b: Step) -> Bool { a.hits == b.hits and a.exposure <= b.exposure }
+
+proof fn gains_no_less(terms: Terms, a: Step, b: Step) {
+  claim if is_no_worse(a, b) { terms.gain(a) >= terms.gain(b) }
+
+  if is_no_worse(a, b) {
+    prove terms.loss(a) <= terms.loss(b)
+    prove a.hits * terms.reward >= b.hits * terms.reward
+    prove a.hits * terms.reward - terms.loss(a) >= a.hits * terms.reward - terms.loss(b)
+    prove a.hits * terms.reward - terms.loss(b) >= b.hits * terms.reward - terms.loss(b)
+  }
+}
+
+// True if the cut between steps `inside` and `outside` leaves out the worse one, or there's no step
+// to leave out.
+pub spec fn is_fair_cut(steps: [Step], inside: Int, outside: Int) -> Bool {
+  not (0 <= inside < steps.size
+    and 0 <= outside < steps.size
+    and is_no_worse(steps[outside], steps[inside]))
+}
+
+// True if a run can't start with this gain, which may be so small that it's rounded away.
+spec fn is_too_weak(gain: F64, toll: Toll) -> Bool { toll - gain >= toll }
+
+proof fn less_is_too_weak(gain: F64, less: F64, toll: Toll) {
+  require gain <= 1e23
+  claim if is_too_weak(gain, toll) and less <= gain { is_too_weak(less, toll) }
 }
 
 // Returns the runs inside `bounds`, in order, that gain the most in all after each pays the toll.
@@ -64,6 +99,15 @@ pub fn best_runs(steps: [Step], bounds: Run, terms: Terms, toll: Toll) -> List<R
 
   claim if gains_nothing(steps, terms) { result.is_empty() }
 
+  // A run never stops short of a step that's as good as the one at its edge.
+  claim every run in result {
+    run.from == bounds.from or is_fair_cut(steps, run.from, run.from - 1)
+  }
+
+  claim every run in result {
+    run.to == bounds.to or is_fair_cut(steps, run.to - 1, run.to)
+  }
+
   var runs = List<Run>(), from = bounds.from, to = bounds.from
 
   // What the run that starts at `from` still has to gain before it's worth extending past `to`.
@@ -72,6 +116,25 @@ pub fn best_runs(steps: [Step], bounds: Run, terms: Terms, toll: Toll) -> List<R
     invariant if gains_nothing(steps, terms) { runs.is_empty() and to <= from and debt == toll }
     invariant bounds.from <= from <= at and to <= at
     invariant every run in runs { bounds.from <= run.from < run.to < from }
+    invariant every run in runs {
+      run.from == bounds.from or is_fair_cut(steps, run.from, run.from - 1)
+    }
+
+    invariant every run in runs { is_fair_cut(steps, run.to - 1, run.to) }
+    invariant 0.0 <= debt <= toll
+
+    // The step before `from` couldn't lower the toll, and the one before `to` gained something.
+    invariant if from == at { debt == toll }
+    invariant if bounds.from < from == at { is_too_weak(terms.gain(steps[at - 1]), toll) }
+    invariant if bounds.from < from < at { is_fair_cut(steps, from, from - 1) }
+    invariant if from < to == at { debt == 0.0 and terms.gain(steps[at - 1]) > 0.0 }
+    invariant if from < to < at { is_fair_cut(steps, to - 1, to) }
+
+    proof if at > 0 {
+      gains_no_less(terms, steps[at - 1], steps[at])
+      gains_no_less(terms, steps[at], steps[at - 1])
+      less_is_too_weak(terms.gain(steps[at - 1]), terms.gain(steps[at]), toll)
+    }
 
     debt -= terms.gain(steps[at])
     if debt < 0.0 {
