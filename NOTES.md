@@ -14,6 +14,7 @@
 5. Simultaneous events never crash or hang a search, and a burst has all of them or none.
 6. No other choice of levels balances fit against the price of stepping up better, so a clump that can't pay that price isn't a burst.
 7. A ranking puts the strongest burst first, and loses none.
+8. Batches that all have the same share produce no bursts.
 
 ## Other rules
 - A gap or batch that fits two levels equally well gets the lower one.

@@ -75,6 +75,8 @@ Pass them as `bursts.Options { price: 1.5 }`. Check a number from outside with `
 - `levels` and `bursts` agree. Each gap or batch has the level of the highest burst that it's in, or else 0, and those on either side of a burst are at a lower level than it is.
 - A burst's strength is a finite number above 0, and is more than the price of stepping up. The search checks the last of those for each burst, and leaves out one that only breaks even.
 - Evenly spaced events produce no bursts, with any options. That includes events that are all simultaneous.
+- Batches that all have the same share produce no bursts, with any options, whatever their sizes. That case is recognized in exact arithmetic before the search, so this says nothing of shares that are only close.
+- A burst never starts or ends with a batch in which nothing matches, such as an empty one.
 - Shifting all the times by the same whole number moves each burst's start and end, and changes nothing else.
 - An outline's order has every item once, by time, and a burst's start and end are those of its first and last items.
 - Batches are refused exactly when one has impossible counts.

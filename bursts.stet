@@ -206,6 +206,13 @@ pub fn in_times(times: [Int], options: Options = Options {}) -> Outline {
   Outline { bursts, levels: nesting.levels_of(spans, gap_count), order }
 }
 
+// An empty batch counts as having any share.
+spec fn is_one_share(batches: [Batch]) -> Bool {
+  every a in batches {
+    every b in batches { a.matching * b.total == b.matching * a.total }
+  }
+}
+
 // Finds the bursts among batches, which are in time order. A burst is a stretch in which a larger
 // share of the items match. No level's share is over 1, so if half of all the items match or more,
 // use a scale below 2.
@@ -222,6 +229,16 @@ pub fn in_batches(batches: [Batch], options: Options = Options {}) -> Outline fa
     every burst in result.bursts { burst.strength > options.price * F64(batches.size).ln() }
   }
 
+  // Batches that all have the same share produce no bursts, whatever their sizes.
+  claim if succeeds and is_one_share(batches) { result.bursts.is_empty() }
+
+  // A burst never starts or ends with a batch in which nothing matches, such as an empty one.
+  claim if succeeds {
+    every burst in result.bursts {
+      batches[burst.first].matching > 0 and batches[burst.last].matching > 0
+    }
+  }
+
   if batches.find_where(batch => not (0 <= batch.matching <= batch.total)) is some(position) {
     fail InvalidBatch { position }
   }
@@ -231,9 +248,12 @@ pub fn in_batches(batches: [Batch], options: Options = Options {}) -> Outline fa
     exposure: to_float(u64(batch.total - batch.matching)),
   })
 
-  whole = shares.pooled(steps)
-  toll = toll_for(steps.size, options.price)
-  spans = nesting.nest(steps, toll, level => shares.terms_at(level, options.scale, whole))
+  // With a scale very near 1, the search's rounding could set equal shares apart.
+  spans = if has_one_share(batches) {
+    List<nesting.Span>()
+  } else {
+    shares.spans_among(steps, options.scale, toll_for(steps.size, options.price))
+  }
 
   bursts = spans.map(span => Burst {
     level: span.level,
@@ -246,6 +266,15 @@ pub fn in_batches(batches: [Batch], options: Options = Options {}) -> Outline fa
   })
 
   Outline { bursts, levels: nesting.levels_of(spans, steps.size), order: positions(steps.size) }
+}
+
+fn has_one_share(batches: [Batch]) -> Bool {
+  proved require every batch in batches { 0 <= batch.matching <= batch.total }
+
+  claim result == is_one_share(batches)
+
+  first = batches.first_where(batch => batch.total > 0) else return true
+  batches.all(batch => i128(batch.matching) * first.total == i128(first.matching) * batch.total)
 }
 
 pub data Ranked<K: Owned> { key: K, burst: Burst }

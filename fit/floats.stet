@@ -3,6 +3,7 @@
 // This is the same as F64(n), whose range the prover can't work out for so large a number.
 pub fn to_float(n: u64) -> F64 {
   claim 0.0 <= result <= 2e19
+  claim if n == 0 { result == 0.0 } else { result >= 1.0 }
 
   F64(u32(n >> 32)) * 4_294_967_296.0 + F64(u32.wrap(n))
 }

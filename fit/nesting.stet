@@ -4,11 +4,11 @@
 // each level costs the same toll, and a step never gains more from a level than from the one below.
 // It needs no table of steps by levels, and only visits the levels that a step nearly reaches.
 
-import ./runs { Run, Step, Terms, Toll, best_runs, gains_nothing, is_fair_cut }
+import ./runs { Run, Step, Terms, Toll, best_runs, gains_at_edges, is_fair_cut }
 
 // A longest run of steps, `from..to`, that are all at `level` or above. `parent` is the position of
 // the span around it, in the list that they're both in.
-pub data Span { level: Size, parent: Size?, from: Size, to: Size, strength: F64 }
+pub data Span { level: Level, parent: Size?, from: Size, to: Size, strength: F64 }
 
 pub type Level = Size where it > 0
 
@@ -51,7 +51,9 @@ pub spec fn is_outline(spans: [Span], count: Int, toll: Toll) -> Bool {
 pub fn nest(steps: [Step], toll: Toll, terms_at: pure fn(Level) -> Terms?) -> List<Span> {
   claim is_outline(result, steps.size, toll)
   claim every span in result { has_fair_edges(steps, span.from, span.to) }
-  claim if terms_at(1) is some(terms) and gains_nothing(steps, terms) { result.is_empty() }
+  claim every span in result {
+    terms_at(span.level) is some(terms) and gains_at_edges(steps, span.from, span.to, terms)
+  }
 
   var spans = List<Span>()
 
@@ -62,8 +64,12 @@ pub fn nest(steps: [Step], toll: Toll, terms_at: pure fn(Level) -> Terms?) -> Li
   }
 
   while pending.pop() is some(span) {
-    invariant if terms_at(1) is some(first) and gains_nothing(steps, first) {
-      spans.is_empty() and pending.is_empty()
+    invariant every each in spans {
+      terms_at(each.level) is some(own) and gains_at_edges(steps, each.from, each.to, own)
+    }
+
+    invariant every each in pending {
+      terms_at(each.level) is some(own) and gains_at_edges(steps, each.from, each.to, own)
     }
 
     invariant every each in spans { each.from < each.to <= steps.size }
@@ -102,7 +108,7 @@ pub fn nest(steps: [Step], toll: Toll, terms_at: pure fn(Level) -> Terms?) -> Li
 fn spans_in(
   steps: [Step],
   bounds: Run,
-  level: Size,
+  level: Level,
   parent: Size?,
   terms: Terms,
   toll: Toll,
@@ -116,7 +122,7 @@ fn spans_in(
     every i in 0..j { result[j].to < result[i].from }
   }
 
-  claim if gains_nothing(steps, terms) { result.is_empty() }
+  claim every span in result { gains_at_edges(steps, span.from, span.to, terms) }
   claim if has_fair_edges(steps, bounds.from, bounds.to) {
     every span in result { has_fair_edges(steps, span.from, span.to) }
   }

@@ -39,6 +39,7 @@ pub fn reward_for(scale: F64) -> Reward {
 // Returns how much better the level fits this step than the level below does.
 pub fn Terms.gain(self, step: Step) -> F64 {
   claim result <= 1e23
+  claim if step.hits == 0.0 { result <= 0.0 }
 
   step.hits * @reward - @loss(step)
 }
@@ -50,8 +51,9 @@ fn Terms.loss(self, step: Step) -> F64 {
   if step.exposure == 0.0 { 0.0 } else { step.exposure * @penalty }
 }
 
-pub spec fn gains_nothing(steps: [Step], terms: Terms) -> Bool {
-  every step in steps { terms.gain(step) <= 0.0 }
+// True if `from..to` starts and ends with a step that the level fits better than the one below.
+pub spec fn gains_at_edges(steps: [Step], from: Int, to: Int, terms: Terms) -> Bool {
+  0 <= from < to <= steps.size and terms.gain(steps[from]) > 0.0 and terms.gain(steps[to - 1]) > 0.0
 }
 
 // True if `a` speaks for a higher level at least as well as `b` does, whatever the terms.
@@ -97,7 +99,7 @@ pub fn best_runs(steps: [Step], bounds: Run, terms: Terms, toll: Toll) -> List<R
     every i in 0..j { result[i].to < result[j].from }
   }
 
-  claim if gains_nothing(steps, terms) { result.is_empty() }
+  claim every run in result { gains_at_edges(steps, run.from, run.to, terms) }
 
   // A run never stops short of a step that's as good as the one at its edge.
   claim every run in result {
@@ -113,7 +115,6 @@ pub fn best_runs(steps: [Step], bounds: Run, terms: Terms, toll: Toll) -> List<R
   // What the run that starts at `from` still has to gain before it's worth extending past `to`.
   var debt: F64 = toll
   for at in bounds.from..bounds.to {
-    invariant if gains_nothing(steps, terms) { runs.is_empty() and to <= from and debt == toll }
     invariant bounds.from <= from <= at and to <= at
     invariant every run in runs { bounds.from <= run.from < run.to < from }
     invariant every run in runs {
@@ -121,13 +122,16 @@ pub fn best_runs(steps: [Step], bounds: Run, terms: Terms, toll: Toll) -> List<R
     }
 
     invariant every run in runs { is_fair_cut(steps, run.to - 1, run.to) }
+    invariant every run in runs { gains_at_edges(steps, run.from, run.to, terms) }
+    invariant if from < at { terms.gain(steps[from]) > 0.0 }
+    invariant if from < to { terms.gain(steps[to - 1]) > 0.0 }
     invariant 0.0 <= debt <= toll
 
     // The step before `from` couldn't lower the toll, and the one before `to` gained something.
     invariant if from == at { debt == toll }
     invariant if bounds.from < from == at { is_too_weak(terms.gain(steps[at - 1]), toll) }
     invariant if bounds.from < from < at { is_fair_cut(steps, from, from - 1) }
-    invariant if from < to == at { debt == 0.0 and terms.gain(steps[at - 1]) > 0.0 }
+    invariant if from < to == at { debt == 0.0 }
     invariant if from < to < at { is_fair_cut(steps, to - 1, to) }
 
     proof if at > 0 {

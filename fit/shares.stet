@@ -3,12 +3,26 @@
 // items, and its exposure is its other items.
 
 import ./floats { power }
-import ./runs { Penalty, Step, Terms, reward_for }
+import ./nesting { Span, is_outline, nest }
+import ./runs { Penalty, Step, Terms, Toll, reward_for }
+
+// Returns the spans of these batches' steps.
+pub fn spans_among(steps: [Step], scale: F64, toll: Toll) -> List<Span> {
+  require scale > 1.0, scale.is_finite()
+
+  claim is_outline(result, steps.size, toll)
+  claim every span in result {
+    steps[span.from].hits > 0.0 and steps[span.to - 1].hits > 0.0
+  }
+
+  whole = pooled(steps)
+  nest(steps, toll, level => terms_at(level, scale, whole))
+}
 
 // The sums of a whole stream's steps.
-pub data Totals { hits: F64, exposure: F64 }
+data Totals { hits: F64, exposure: F64 }
 
-pub fn pooled(steps: [Step]) -> Totals {
+fn pooled(steps: [Step]) -> Totals {
   var whole = Totals { hits: 0.0, exposure: 0.0 }
   for step in steps {
     whole.hits += step.hits
@@ -22,7 +36,7 @@ pub fn pooled(steps: [Step]) -> Totals {
 //
 // At a share p, a batch has the log-likelihood hits * ln(p) + exposure * ln(1 - p), plus a term
 // that's the same at every level.
-pub fn terms_at(level: Size, scale: F64, whole: Totals) -> Terms? {
+fn terms_at(level: Size, scale: F64, whole: Totals) -> Terms? {
   require level > 0, scale > 1.0, scale.is_finite()
 
   // These are the counts that the level below would expect of the whole stream. Counts keep a share

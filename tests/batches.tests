@@ -18,6 +18,25 @@ test "a busy batch with the usual share isn't a burst" {
   expect in_batches(batches, Options { price: 0.0 }).bursts == []
 }
 
+test "nor is it among batches whose shares differ a little" {
+  batches = [(9, 200), (11, 200), (5000, 100_000), (10, 200)].map(((matching, total)) => Batch {
+    matching,
+    total,
+  })
+
+  expect in_batches(batches, Options { price: 0.0 }).bursts == []
+}
+
+test "equal shares have no bursts, even where rounding sets them apart" {
+  // One item in 21 matches. The fourth batch was once a burst.
+  batches = [1, 3, 3, 5, 1, 2].map(size => {
+    matching = size * 7_000_000_000_000_007
+    Batch { matching, total: matching * 21 }
+  })
+
+  expect in_batches(batches, Options { scale: 1.0 + F64.epsilon(), price: 0.0 }).bursts == []
+}
+
 test "there are no bursts if nothing matches, or everything does" {
   expect in_batches([]).bursts == []
   expect in_batches(out_of(each(0, 9), [0, 0, 0])).levels == [0, 0, 0]
