@@ -57,7 +57,7 @@ A burst's strength is Kleinberg's weight: the natural logarithm of how much like
 
 | Option | Default | What it means |
 |-|-|-|
-| `scale` | 2 | Each level is this many times as intense as the one below. It has to be above 1. Halving its distance from 1 about doubles the levels, and so the time and the number of bursts. Nothing limits those. |
+| `scale` | 2 | Each level is this many times as intense as the one below. It has to be above 1. Halving its distance from 1 about doubles the levels, and so the time and the number of bursts. Only memory limits those. |
 | `price` | 1 | Stepping up a level costs this times ln(n), for n gaps or batches. Of streams of 100 to 500 uniformly random times, 7 to 10 in a hundred have a weak burst at a price of 1, and about 3 in a thousand at 1.5. |
 
 Pass them as `bursts.Options { price: 1.5 }`. Check a number from outside with `bursts.Scale.of(x)` or `bursts.Price.of(x)`, which return none if it's out of range.
@@ -81,6 +81,7 @@ Pass them as `bursts.Options { price: 1.5 }`. Check a number from outside with `
 - An outline's order has every item once, by time, and a burst's start and end are those of its first and last items.
 - Batches are refused exactly when one has impossible counts.
 - A ranking has each burst of the chosen level once, and each is at least as strong as all those after it. This is checked for Text and Int keys.
+- Every call ends. No level is above 128 at a scale of 2 or more, and that limit doubles each time that the scale's distance from 1 is halved. So this doesn't rule out running out of memory with a scale very near 1.
 - No index or whole-number sum goes out of range, for any times or counts, as long as `items` is given one of the outline's own bursts.
 
 The proofs rest on a few facts about logarithms, which are checked on every call that uses them.
@@ -88,5 +89,4 @@ The proofs rest on a few facts about logarithms, which are checked on every call
 ## What's only tested
 The proofs don't say that a burst is ever found. These are tested:
 - The levels cost the least that any could, and the bursts and their strengths follow from them. They're compared with a plain version of the paper's search.
-- The search ends, on crowds of simultaneous events too.
 - Chance clumps seldom count, and ties in a ranking keep their order.

@@ -5,7 +5,7 @@ pub module
 
 must only panic explicitly
 
-import ./fit/floats { to_float }
+import ./fit/floats { huge_from, to_float }
 import ./fit/gaps
 import ./fit/nesting
 import ./fit/runs { Step, Toll }
@@ -176,6 +176,10 @@ pub fn in_times(times: [Int], options: Options = Options {}) -> Outline {
     burst.strength > options.price * F64(result.levels.size).ln()
   }
 
+  // The search ends, since there's a level that no gap is short enough to reach.
+  claim terminates
+  claim every burst in result.bursts { burst.level <= huge_from(options.scale) }
+
   // Evenly spaced events produce no bursts.
   claim if is_evenly_spaced(times, result.order) { result.bursts.is_empty() }
 
@@ -227,6 +231,12 @@ pub fn in_batches(batches: [Batch], options: Options = Options {}) -> Outline fa
   // A clump that can't pay the price of stepping up isn't a burst.
   claim if succeeds {
     every burst in result.bursts { burst.strength > options.price * F64(batches.size).ln() }
+  }
+
+  // The search ends, since there's a level whose share would be over 1.
+  claim terminates
+  claim if succeeds {
+    every burst in result.bursts { burst.level <= huge_from(options.scale) }
   }
 
   // Batches that all have the same share produce no bursts, whatever their sizes.
@@ -283,6 +293,7 @@ pub data Ranked<K: Owned> { key: K, burst: Burst }
 // map's order, and then in time order. Strengths only compare fairly if the outlines were made with
 // the same scale.
 pub fn rank<K: Key + Copy + Owned>(outlines: Map<K, Outline>, level: Size = 1) -> List<Ranked<K>> {
+  claim terminates
   claim every j in 0..result.size {
     every i in 0..j { result[i].burst.strength >= result[j].burst.strength }
   }

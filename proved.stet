@@ -1,5 +1,6 @@
 // Laws about the package's calls. This file has no "pub module" line, so users can't import it.
 import ./bursts { Burst, Options, in_times, offsets_from_earliest }
+import ./fit/floats { halvings, huge_from }
 
 spec fn is_shifted(after: Burst, before: Burst, shift: Int) -> Bool {
   after.start == before.start + shift
@@ -28,4 +29,14 @@ pub proof fn shifting_keeps_the_bursts(times: [Int], shifted: [Int], shift: Int,
   }
 
   prove offsets_from_earliest(shifted) == offsets_from_earliest(times)
+}
+
+// No burst's level is above `huge_from(scale)`. That's at most 128 for a scale of 2 or more, and
+// it doubles each time that the scale's distance from 1 is halved.
+pub proof fn few_levels_can_be_reached(options: Options, k: Size) {
+  require k <= 52, options.scale >= 1.0 + 1.0 / F64(1 << k)
+
+  claim huge_from(options.scale) <= 128 << k
+
+  prove halvings(options.scale) <= k by { cases k }
 }

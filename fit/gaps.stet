@@ -1,13 +1,16 @@
 // The model for event times. At level 0, gaps are drawn from an exponential distribution with the
 // stream's own mean, and each level's events come `scale` times as often as those of the one below.
 
-import ./floats { power, to_float }
+import ./floats { huge_from, power, to_float, two_to_the_128 }
 import ./nesting { Span, is_outline, nest }
-import ./runs { Step, Terms, Toll, is_no_worse, reward_for }
+import ./runs { Reward, Step, Terms, Toll, is_no_worse, reward_for }
 
 pub spec fn is_even(times: [u64]) -> Bool {
   every at in 1..times.size { times[at] - times[at - 1] == times[1] - times[0] }
 }
+
+// True if the step could be that of a gap, which is never much shorter than this share of the mean.
+spec fn is_gap(step: Step) -> Bool { step.hits == 1.0 and step.exposure >= 5e-39 }
 
 // Returns the spans of the gaps between these times, which are in order.
 pub fn spans_between(times: [u64], scale: F64, toll: Toll) -> List<Span> {
@@ -15,6 +18,7 @@ pub fn spans_between(times: [u64], scale: F64, toll: Toll) -> List<Span> {
   proved require times.is_sorted()
 
   claim is_outline(result, max(times.size - 1, 0), toll)
+  claim every span in result { span.level <= huge_from(scale) }
   claim if is_even(times) { result.is_empty() }
 
   // A span never starts or ends partway through a tick.
@@ -23,7 +27,13 @@ pub fn spans_between(times: [u64], scale: F64, toll: Toll) -> List<Span> {
       and (span.to == times.size - 1 or times[span.to] < times[span.to + 1])
   }
 
-  nest(steps_between(times), toll, level => terms_at(level, scale))
+  reward = reward_for(scale)
+  nest(
+    steps_between(times),
+    toll,
+    proof_only(huge_from(scale)),
+    level => terms_at(level, scale, reward),
+  )
 }
 
 // Returns a step for each gap between these times, which are in order. Its exposure is its length,
@@ -32,6 +42,7 @@ fn steps_between(times: [u64]) -> List<Step> {
   proved require times.is_sorted()
 
   claim result.size == max(times.size - 1, 0)
+  claim every step in result { is_gap(step) }
   claim if is_even(times) {
     every step in result { step.hits == 1.0 and step.exposure == 1.0 }
   }
@@ -64,15 +75,15 @@ type Length = F64 where 1e-17 <= it <= 1e20
 fn mean_of(gaps: [Length]) -> F64 {
   require not gaps.is_empty()
 
-  claim result >= 1e-17
+  claim 1e-17 <= result <= 1e21
   claim if every gap in gaps { gap == gaps[0] } { result == gaps[0] }
 
   // Adding up only the excess makes the mean of equal gaps exact.
   shortest = gaps.min() else never
   var excess = 0.0
-  for gap in gaps {
+  for at, gap in gaps {
     invariant if every each in gaps { each == gaps[0] } { excess == 0.0 }
-    invariant excess >= 0.0
+    invariant 0.0 <= excess <= F64(at) * 4e20
 
     excess += gap - shortest
   }
@@ -81,9 +92,9 @@ fn mean_of(gaps: [Length]) -> F64 {
 }
 
 fn step_for(gap: Length, mean: F64) -> Step {
-  require mean >= 1e-17
+  require 1e-17 <= mean <= 1e21
 
-  claim result.hits == 1.0
+  claim is_gap(result)
   claim if gap == mean { result.exposure == 1.0 }
 
   Step { hits: 1.0, exposure: gap / mean }
@@ -134,7 +145,7 @@ proof fn a_tie_is_shortest(crowd: Size, elapsed: u64, smaller_crowd: Size) {
 }
 
 proof fn shorter_is_no_worse(a: Length, b: Length, mean: F64) {
-  require mean >= 1e-17
+  require 1e-17 <= mean <= 1e21
 
   claim if a <= b { is_no_worse(step_for(a, mean), step_for(b, mean)) }
 }
@@ -179,14 +190,45 @@ fn crowd_sizes(times: [u64]) -> List<Int> {
 }
 
 // A gap x has the log-likelihood ln(rate) - rate * x, and a level's rate is scale^level.
-fn terms_at(level: Size, scale: F64) -> Terms {
-  require level > 0, scale > 1.0, scale.is_finite()
+fn terms_at(level: Size, scale: F64, reward: Reward) -> Terms {
+  require level > 0, scale > 1.0, scale.is_finite(), reward <= scale - 1.0
 
   // A gap of the mean length never speaks for a burst.
   claim if level == 1 { result.gain(Step { hits: 1.0, exposure: 1.0 }) <= 0.0 }
 
-  reward = reward_for(scale)
+  // From some level on, even the shortest gap is too long.
+  claim if level > huge_from(scale) {
+    every step: Step {
+      if is_gap(step) { result.gain(step) <= 0.0 }
+    }
+  }
+
   penalty = (scale - 1.0) * power(scale, level - 1)
   prove if level == 1 { penalty == scale - 1.0 }
-  Terms { reward, penalty }
+  terms = Terms { reward, penalty }
+  prove every step: Step {
+    if level > huge_from(scale) and is_gap(step) { terms.gain(step) <= 0.0 }
+  } by {
+    no_gap_gains(terms, step, scale - 1.0, power(scale, level - 1))
+  }
+
+  terms
+}
+
+proof fn stays_above(x: F64, small: F64, large: F64) {
+  require 1e-16 <= x <= 710.0, 0.0 <= small <= 1.0, 1.0 <= large <= 1e50, small * large >= 1.5
+
+  claim small * (x * large) >= x
+}
+
+proof fn no_gap_gains(terms: Terms, step: Step, excess: F64, rate: F64) {
+  require is_gap(step), excess >= 1e-16, rate >= two_to_the_128
+  require terms.reward <= excess, terms.penalty == excess * rate
+
+  claim terms.gain(step) <= 0.0
+
+  least = min(excess, 710.0)
+  prove excess * rate >= least * rate >= least * two_to_the_128
+  prove step.exposure * terms.penalty >= 5e-39 * terms.penalty >= 5e-39 * (least * two_to_the_128)
+  stays_above(least, 5e-39, two_to_the_128)
 }

@@ -20,6 +20,6 @@ test "every gap has some length" (times: List<u64>) {
 }
 
 test "a level's terms are the difference of two log-likelihoods" {
-  gain = terms_at(2, 3.0).gain(Step { hits: 1.0, exposure: 0.1 })
+  gain = terms_at(2, 3.0, reward_for(3.0)).gain(Step { hits: 1.0, exposure: 0.1 })
   expect gain.is_near((F64(9).ln() - 0.9) - (F64(3).ln() - 0.3), 1e-12)
 }

@@ -21,6 +21,15 @@ pub spec fn has_fair_edges(steps: [Step], from: Int, to: Int) -> Bool {
   is_fair_cut(steps, from, from - 1) and is_fair_cut(steps, to - 1, to)
 }
 
+// True if the span pays the toll, and starts and ends with a hit, at a fair cut.
+pub spec fn is_sound(span: Span, steps: [Step], toll: Toll) -> Bool {
+  span.from < span.to <= steps.size
+    and pays(span, toll)
+    and steps[span.from].hits > 0.0
+    and steps[span.to - 1].hits > 0.0
+    and has_fair_edges(steps, span.from, span.to)
+}
+
 // True if `a` may be listed before `b`, because it's well before it or is around it.
 pub spec fn precedes(a: Span, b: Span) -> Bool {
   a.to < b.from or (a.level < b.level and a.from <= b.from and b.to <= a.to)
@@ -47,12 +56,26 @@ pub spec fn is_outline(spans: [Span], count: Int, toll: Toll) -> Bool {
 }
 
 // Returns the spans in outline order: each is followed by those inside it, and then by later ones.
-// `terms_at` returns none for a level that can't be reached.
-pub fn nest(steps: [Step], toll: Toll, terms_at: pure fn(Level) -> Terms?) -> List<Span> {
+// `terms_at` returns none for a level that can't be reached. No step may gain from a level above
+// `top`, which is why the search ends.
+pub fn nest(
+  steps: [Step],
+  toll: Toll,
+  top: ProofOnly<Int>,
+  terms_at: pure fn(Level) -> Terms?,
+) -> List<Span> {
+  proved require every level: Level {
+    if level > top and terms_at(level) returns some(terms) {
+      every step in steps { terms.gain(step) <= 0.0 }
+    }
+  }
+
+  claim terminates
+  claim every span in result { span.level <= top }
   claim is_outline(result, steps.size, toll)
-  claim every span in result { has_fair_edges(steps, span.from, span.to) }
+  claim every span in result { is_sound(span, steps, toll) }
   claim every span in result {
-    terms_at(span.level) is some(terms) and gains_at_edges(steps, span.from, span.to, terms)
+    if terms_at(span.level) returns some(terms) { gains_at_edges(steps, span.from, span.to, terms) }
   }
 
   var spans = List<Span>()
@@ -64,20 +87,19 @@ pub fn nest(steps: [Step], toll: Toll, terms_at: pure fn(Level) -> Terms?) -> Li
   }
 
   while pending.pop() is some(span) {
+    // Each span starts later than the one before it, or else is higher.
+    decreases (steps.size - next_from(pending, steps.size), top - next_level(pending))
+
+    invariant every each in spans { each.level <= top and is_sound(each, steps, toll) }
+    invariant every each in pending { each.level <= top and is_sound(each, steps, toll) }
     invariant every each in spans {
-      terms_at(each.level) is some(own) and gains_at_edges(steps, each.from, each.to, own)
+      if terms_at(each.level) returns some(own) { gains_at_edges(steps, each.from, each.to, own) }
     }
 
     invariant every each in pending {
-      terms_at(each.level) is some(own) and gains_at_edges(steps, each.from, each.to, own)
+      if terms_at(each.level) returns some(own) { gains_at_edges(steps, each.from, each.to, own) }
     }
 
-    invariant every each in spans { each.from < each.to <= steps.size }
-    invariant every each in pending { each.from < each.to <= steps.size }
-    invariant every each in spans { pays(each, toll) }
-    invariant every each in pending { pays(each, toll) }
-    invariant every each in spans { has_fair_edges(steps, each.from, each.to) }
-    invariant every each in pending { has_fair_edges(steps, each.from, each.to) }
     invariant every at in 0..spans.size { has_place(spans[at], spans, at) }
     invariant every each in pending { has_place(each, spans, spans.size) }
     invariant every j in 0..spans.size {
@@ -92,6 +114,7 @@ pub fn nest(steps: [Step], toll: Toll, terms_at: pure fn(Level) -> Terms?) -> Li
       every i in 0..j { pending[j].to < pending[i].from }
     }
 
+    prove pending.size == 0 or span.from < next_from(pending, steps.size)
     parent = spans.size
     spans.push(span)
     level = span.level + 1
@@ -99,10 +122,16 @@ pub fn nest(steps: [Step], toll: Toll, terms_at: pure fn(Level) -> Terms?) -> Li
     pending.append(
       spans_in(steps, Run { from: span.from, to: span.to }, level, parent, terms, toll)
     )
+    prove pending.size == 0
+      or span.from < next_from(pending, steps.size)
+      or (span.from == next_from(pending, steps.size) and span.level < next_level(pending))
   }
 
   spans
 }
+
+spec fn next_from(pending: [Span], end: Int) -> Int { pending.last()?.from else end }
+spec fn next_level(pending: [Span]) -> Int { pending.last()?.level else 0 }
 
 // Returns one level's spans inside `bounds`, latest first.
 fn spans_in(

@@ -1,7 +1,7 @@
 // A step of height h gains h - level + 0.5 from each level, so it fits level h best.
 fn spans_of(heights: [Int], toll: Toll, top: Int = 99) -> List<Span> {
   steps = heights.map(height => Step { hits: F64(height) + 0.5, exposure: 1.0 })
-  nest(steps, toll, level => if level <= top {
+  nest(steps, toll, proof_only(top), level => if level <= top {
     Terms { reward: 1.0, penalty: F64(level) }
   } else {
     none

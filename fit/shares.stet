@@ -2,29 +2,47 @@
 // and each level's share is `scale` times that of the one below. A step's hits are its matching
 // items, and its exposure is its other items.
 
-import ./floats { power }
+import ./floats { huge_from, power, two_to_the_128 }
 import ./nesting { Span, is_outline, nest }
 import ./runs { Penalty, Step, Terms, Toll, reward_for }
+
+// True if the step could be that of a batch, whose counts are Ints.
+pub spec fn is_counted(step: Step) -> Bool {
+  (step.hits == 0.0 or step.hits >= 1.0) and step.exposure <= 2e19
+}
 
 // Returns the spans of these batches' steps.
 pub fn spans_among(steps: [Step], scale: F64, toll: Toll) -> List<Span> {
   require scale > 1.0, scale.is_finite()
+  proved require every step in steps { is_counted(step) }
 
   claim is_outline(result, steps.size, toll)
+  claim every span in result { span.level <= huge_from(scale) }
   claim every span in result {
     steps[span.from].hits > 0.0 and steps[span.to - 1].hits > 0.0
   }
 
   whole = pooled(steps)
-  nest(steps, toll, level => terms_at(level, scale, whole))
+  nest(steps, toll, proof_only(huge_from(scale)), level => terms_at(level, scale, whole))
 }
 
 // The sums of a whole stream's steps.
 data Totals { hits: F64, exposure: F64 }
 
+// One more batch is too small to change a sum of 1e36.
+spec fn is_in_range(whole: Totals) -> Bool {
+  (whole.hits == 0.0 or 1.0 <= whole.hits <= 1e36) and 0.0 <= whole.exposure <= 1e36
+}
+
 fn pooled(steps: [Step]) -> Totals {
+  proved require every step in steps { is_counted(step) }
+
+  claim is_in_range(result)
+
   var whole = Totals { hits: 0.0, exposure: 0.0 }
   for step in steps {
+    invariant is_in_range(whole)
+
     whole.hits += step.hits
     whole.exposure += step.exposure
   }
@@ -39,10 +57,19 @@ fn pooled(steps: [Step]) -> Totals {
 fn terms_at(level: Size, scale: F64, whole: Totals) -> Terms? {
   require level > 0, scale > 1.0, scale.is_finite()
 
+  claim if is_in_range(whole) and level > huge_from(scale) { result is none }
+
   // These are the counts that the level below would expect of the whole stream. Counts keep a share
   // of exactly 1 from rounding to either side, as 1/49 * 49 would.
   matching = whole.hits * power(scale, level - 1)
   others = whole.exposure - (matching - whole.hits)
+
+  prove if is_in_range(whole) and level > huge_from(scale) and whole.hits >= 1.0 {
+    others < 0.0
+  } by {
+    prove matching >= 1.0 * power(scale, level - 1)
+    prove matching - whole.hits >= two_to_the_128 - whole.hits >= 1e38
+  }
 
   added = matching * (scale - 1.0)
   if not (0.0 < added <= others) { return none }
