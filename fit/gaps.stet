@@ -1,6 +1,8 @@
 // The model for event times. At level 0, gaps are drawn from an exponential distribution with the
 // stream's own mean, and each level's events come `scale` times as often as those of the one below.
 
+part proofs/gaps
+
 import ./floats { huge_from, power, to_float, two_to_the_128 }
 import ./nesting { Span, is_outline, nest }
 import ./runs { Reward, Step, Terms, Toll, is_no_worse, reward_for }
@@ -9,7 +11,7 @@ pub spec fn is_even(times: [u64]) -> Bool {
   every at in 1..times.size { times[at] - times[at - 1] == times[1] - times[0] }
 }
 
-// True if the step could be that of a gap, which is never much shorter than this share of the mean.
+// True if the step could be that of a gap, whose Length is at least this share of the mean.
 spec fn is_gap(step: Step) -> Bool { step.hits == 1.0 and step.exposure >= 5e-39 }
 
 // Returns the spans of the gaps between these times, which are in order.
@@ -136,20 +138,6 @@ fn gaps_between(times: [u64]) -> List<Length> {
   gaps
 }
 
-proof fn a_tie_is_shortest(crowd: Size, elapsed: u64, smaller_crowd: Size) {
-  require 0 < smaller_crowd <= crowd
-
-  claim gap_length(0, crowd) <= gap_length(elapsed, smaller_crowd)
-
-  prove 1.0 / F64(crowd) <= 1.0 / F64(smaller_crowd)
-}
-
-proof fn shorter_is_no_worse(a: Length, b: Length, mean: F64) {
-  require 1e-17 <= mean <= 1e21
-
-  claim if a <= b { is_no_worse(step_for(a, mean), step_for(b, mean)) }
-}
-
 fn gap_length(elapsed: u64, smaller_crowd: Size) -> Length {
   require smaller_crowd > 0
 
@@ -213,22 +201,4 @@ fn terms_at(level: Size, scale: F64, reward: Reward) -> Terms {
   }
 
   terms
-}
-
-proof fn stays_above(x: F64, small: F64, large: F64) {
-  require 1e-16 <= x <= 710.0, 0.0 <= small <= 1.0, 1.0 <= large <= 1e50, small * large >= 1.5
-
-  claim small * (x * large) >= x
-}
-
-proof fn no_gap_gains(terms: Terms, step: Step, excess: F64, rate: F64) {
-  require is_gap(step), excess >= 1e-16, rate >= two_to_the_128
-  require terms.reward <= excess, terms.penalty == excess * rate
-
-  claim terms.gain(step) <= 0.0
-
-  least = min(excess, 710.0)
-  prove excess * rate >= least * rate >= least * two_to_the_128
-  prove step.exposure * terms.penalty >= 5e-39 * terms.penalty >= 5e-39 * (least * two_to_the_128)
-  stays_above(least, 5e-39, two_to_the_128)
 }

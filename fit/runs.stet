@@ -1,5 +1,7 @@
 // Chooses the stretches of a stream that are worth raising by one level.
 
+part proofs/runs
+
 // The evidence in one gap or batch. Hits speak for a higher level, and exposure speaks against it.
 pub data Step { hits: Hits, exposure: Exposure }
 
@@ -59,31 +61,12 @@ pub spec fn gains_at_edges(steps: [Step], from: Int, to: Int, terms: Terms) -> B
 // True if `a` speaks for a higher level at least as well as `b` does, whatever the terms.
 pub spec fn is_no_worse(a: Step, b: Step) -> Bool { a.hits == b.hits and a.exposure <= b.exposure }
 
-proof fn gains_no_less(terms: Terms, a: Step, b: Step) {
-  claim if is_no_worse(a, b) { terms.gain(a) >= terms.gain(b) }
-
-  if is_no_worse(a, b) {
-    prove terms.loss(a) <= terms.loss(b)
-    prove a.hits * terms.reward >= b.hits * terms.reward
-    prove a.hits * terms.reward - terms.loss(a) >= a.hits * terms.reward - terms.loss(b)
-    prove a.hits * terms.reward - terms.loss(b) >= b.hits * terms.reward - terms.loss(b)
-  }
-}
-
 // True if the cut between steps `inside` and `outside` leaves out the worse one, or there's no step
 // to leave out.
 pub spec fn is_fair_cut(steps: [Step], inside: Int, outside: Int) -> Bool {
   not (0 <= inside < steps.size
     and 0 <= outside < steps.size
     and is_no_worse(steps[outside], steps[inside]))
-}
-
-// True if a run can't start with this gain, which may be so small that it's rounded away.
-spec fn is_too_weak(gain: F64, toll: Toll) -> Bool { toll - gain >= toll }
-
-proof fn less_is_too_weak(gain: F64, less: F64, toll: Toll) {
-  require gain <= 1e23
-  claim if is_too_weak(gain, toll) and less <= gain { is_too_weak(less, toll) }
 }
 
 // Returns the runs inside `bounds`, in order, that gain the most in all after each pays the toll.

@@ -1,0 +1,37 @@
+// Why no burst splits a tick, and why there's a level that no gap can reach.
+
+part of gaps
+
+proof fn a_tie_is_shortest(crowd: Size, elapsed: u64, smaller_crowd: Size) {
+  require 0 < smaller_crowd <= crowd
+
+  claim gap_length(0, crowd) <= gap_length(elapsed, smaller_crowd)
+
+  prove 1.0 / F64(crowd) <= 1.0 / F64(smaller_crowd)
+}
+
+proof fn shorter_is_no_worse(a: Length, b: Length, mean: F64) {
+  require 1e-17 <= mean <= 1e21
+
+  claim if a <= b { is_no_worse(step_for(a, mean), step_for(b, mean)) }
+}
+
+// `excess` is the scale less 1, and `rate` is that of the level below.
+proof fn no_gap_gains(terms: Terms, step: Step, excess: F64, rate: F64) {
+  require is_gap(step), excess >= 1e-16, rate >= two_to_the_128
+  require terms.reward <= excess, terms.penalty == excess * rate
+
+  claim terms.gain(step) <= 0.0
+
+  least = min(excess, 710.0)
+  prove excess * rate >= least * rate >= least * two_to_the_128
+  prove step.exposure * terms.penalty >= 5e-39 * terms.penalty >= 5e-39 * (least * two_to_the_128)
+  stays_above(least, 5e-39, two_to_the_128)
+}
+
+// The prover only bounds this rounding if the two extreme factors are variables.
+proof fn stays_above(x: F64, small: F64, large: F64) {
+  require 1e-16 <= x <= 710.0, 0.0 <= small <= 1.0, 1.0 <= large <= 1e50, small * large >= 1.5
+
+  claim small * (x * large) >= x
+}
