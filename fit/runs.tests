@@ -57,3 +57,13 @@ test "no other choice of steps does better" (drawn: Gains, toll: u8) {
 
   expect found == best
 }
+
+// The proofs take these facts on trust, and a call would panic if one were false.
+test "the facts about logarithms hold at both ends of the range of scales" {
+  for ulps in 1..10_000 {
+    scale = 1.0 + F64(ulps) * F64.epsilon()
+    expect 0.0 < reward_for(scale) <= scale - 1.0
+  }
+
+  expect reward_for(F64.max_value()).is_near(709.78, 0.01)
+}

@@ -75,3 +75,22 @@ test "the first impossible batch is named" {
 
 expect "{InvalidBatch { position: 4 }}"
   == "the batch at position 4 needs a matching count from 0 to its total"
+
+// Few enough that the sums fit in an Int.
+type Counts = List<(u32, u32, u8)> where it.size <= 12
+
+test "a burst starts and ends above the overall share, however large the counts" (drawn: Counts) {
+  batches = drawn.map(((a, b, shift)) => Batch {
+    matching: Int(min(a, b)) << (shift % 20),
+    total: Int(max(a, b)) << 20,
+  })
+
+  matching = batches.sum(batch => batch.matching)
+  total = batches.sum(batch => batch.total)
+  options = Options { scale: each(1.01, 2.0, 1e9, F64.max_value()), price: 0.0 }
+  for burst in in_batches(batches, options).bursts {
+    for edge in [batches[burst.first], batches[burst.last]] {
+      expect i128(edge.matching) * total > i128(matching) * edge.total
+    }
+  }
+}

@@ -2,6 +2,7 @@
 // all the levels at once. The model calls nothing of the package's.
 
 import bursts { Batch, Options, Outline, in_batches, in_times }
+import random
 
 // `fits[step][level]` is the negative log-likelihood of a gap or batch at a level.
 data Automaton { fits: List<List<F64>>, price: F64 }
@@ -141,5 +142,40 @@ test "the levels of batches cost the least" (sizes: Few, pick: u8) {
   })
 
   options = options_from(pick)
+  expect_agreement(in_batches(batches, options), automaton_for_batches(batches, options), 0)
+}
+
+// Returns a level for each of 400 steps, which wanders from 0 to 5 and stays for a while at each.
+fn wandering_levels(edit rng: random.Rng) -> List<Int> {
+  var level = 0, levels = List<Int>()
+  for _ in 0..400 {
+    if rng.below(12) == 0 { level = (level + rng.below(5) - 2).clamp(0, 5) }
+    levels.push(level)
+  }
+
+  levels
+}
+
+fn random_options(edit rng: random.Rng) -> Options {
+  Options { scale: 1.3 + 5.0 * rng.float().powi(3), price: 2.0 * rng.float() }
+}
+
+test "the levels of a long, noisy stream of times cost the least" (seed: u16) {
+  var rng = random.new(seed)
+  gaps = wandering_levels(edit rng).map(level => 1 + rng.below(1000 >> level))
+  times = List.filled_by(gaps.size + 1, at => gaps[..at].sum())
+  options = random_options(edit rng)
+  model = automaton_for_gaps(gaps.map(gap => F64(gap)), options)
+  expect_agreement(in_times(times, options), model, 1)
+}
+
+test "so do those of a long, noisy stream of batches" (seed: u16) {
+  var rng = random.new(seed)
+  batches = wandering_levels(edit rng).map(level => {
+    total = rng.below(300)
+    Batch { matching: rng.below(1 + (total >> (5 - level))), total }
+  })
+
+  options = random_options(edit rng)
   expect_agreement(in_batches(batches, options), automaton_for_batches(batches, options), 0)
 }
