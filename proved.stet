@@ -29,6 +29,21 @@ pub proof fn shifting_keeps_the_bursts(times: [Int], shifted: [Int], shift: Int,
   }
 
   prove offsets_from_earliest(shifted) == offsets_from_earliest(times)
+
+  // This step makes the proof quicker.
+  prove if in_times(times, options) returns before {
+    if in_times(shifted, options) returns after {
+      after.order == before.order
+        and after.bursts.size == before.bursts.size
+        and every at in 0..before.bursts.size {
+          identical(after.bursts[at], Burst {
+            ..before.bursts[at],
+            start: after.bursts[at].start,
+            end: after.bursts[at].end,
+          })
+        }
+    }
+  }
 }
 
 // No burst's level is above `huge_from(scale)`. That's at most 128 for a scale of 2 or more, and

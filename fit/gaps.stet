@@ -166,7 +166,6 @@ fn crowd_sizes(times: [u64]) -> List<Int> {
     invariant crowds.size == 0
       or crowds.size == times.size
       or times[crowds.size] != times[crowds.size - 1]
-    invariant every k in 1..crowds.size { times[k] != times[k - 1] or crowds[k] == crowds[k - 1] }
 
     if at + 1 == times.size or times[at + 1] != time {
       crowd = at + 1 - crowds.size

@@ -199,19 +199,7 @@ pub fn levels_of(spans: [Span], count: Size) -> List<Int> {
   }
 
   var levels = List.filled(count, 0)
-  for done, span in spans {
-    invariant levels.size == count
-    invariant every i in 0..done {
-      every at in spans[i].from..spans[i].to { levels[at] >= spans[i].level }
-    }
-
-    invariant every at in 0..count {
-      levels[at] == 0
-        or any each in spans { each.from <= at < each.to and each.level == levels[at] }
-    }
-
-    levels[span.from..span.to].fill(span.level)
-  }
+  for span in spans { levels[span.from..span.to].fill(span.level) }
 
   levels
 }

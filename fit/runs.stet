@@ -99,13 +99,10 @@ pub fn best_runs(steps: [Step], bounds: Run, terms: Terms, toll: Toll) -> List<R
   var debt: F64 = toll
   for at in bounds.from..bounds.to {
     invariant bounds.from <= from <= at and to <= at
-    invariant every run in runs { bounds.from <= run.from < run.to < from }
-    invariant every run in runs {
-      run.from == bounds.from or is_fair_cut(steps, run.from, run.from - 1)
-    }
 
+    // The settled runs are behind `from`, and nothing later can extend them.
+    invariant every run in runs { bounds.from <= run.from < run.to < from }
     invariant every run in runs { is_fair_cut(steps, run.to - 1, run.to) }
-    invariant every run in runs { gains_at_edges(steps, run.from, run.to, terms) }
     invariant if from < at { terms.gain(steps[from]) > 0.0 }
     invariant if from < to { terms.gain(steps[to - 1]) > 0.0 }
     invariant 0.0 <= debt <= toll

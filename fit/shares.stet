@@ -29,7 +29,6 @@ pub fn spans_among(steps: [Step], scale: F64, toll: Toll) -> List<Span> {
 // The sums of a whole stream's steps.
 data Totals { hits: F64, exposure: F64 }
 
-// One more batch is too small to change a sum of 1e36.
 spec fn is_in_range(whole: Totals) -> Bool {
   (whole.hits == 0.0 or 1.0 <= whole.hits <= 1e36) and 0.0 <= whole.exposure <= 1e36
 }
@@ -41,6 +40,7 @@ fn pooled(steps: [Step]) -> Totals {
 
   var whole = Totals { hits: 0.0, exposure: 0.0 }
   for step in steps {
+    // One more batch is too small to change a sum of 1e36.
     invariant is_in_range(whole)
 
     whole.hits += step.hits
@@ -67,7 +67,6 @@ fn terms_at(level: Size, scale: F64, whole: Totals) -> Terms? {
   prove if is_in_range(whole) and level > huge_from(scale) and whole.hits >= 1.0 {
     others < 0.0
   } by {
-    prove matching >= 1.0 * power(scale, level - 1)
     prove matching - whole.hits >= two_to_the_128 - whole.hits >= 1e38
   }
 
