@@ -15,6 +15,8 @@
 6. No other choice of levels balances fit against the price of stepping up better, so a clump that can't pay that price isn't a burst.
 7. A ranking puts the strongest burst first, and loses none.
 8. Batches that all have the same share produce no bursts.
+9. A burst's strength is a finite number, and is more than the price of stepping up.
+10. An outline's levels and its bursts say the same thing.
 
 ## Other rules
 - A gap or batch that fits two levels equally well gets the lower one.

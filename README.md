@@ -69,7 +69,7 @@ Pass them as `bursts.Options { price: 1.5 }`. Check a number from outside with `
 - **Size.** Two million shuffled times take about 0.2 s and 110 MB. Apart from the sort, time grows with the number of items times the levels that they reach.
 
 ## What's proved
-- Every burst above level 1 lies wholly inside its parent, by items and by time, and that is one level below.
+- Every burst above level 1 lies wholly inside its parent, which is one level below. That holds of both its items and its times.
 - Two bursts at one level never share an event, a batch or an instant: one ends before the other starts. Bursts are listed in outline order.
 - A burst has exactly the events from its start to its end, and so all the events at one time or none of them.
 - `levels` and `bursts` agree. Each gap or batch has the level of the highest burst that it's in, or else 0, and those on either side of a burst are at a lower level than it is.
@@ -81,12 +81,14 @@ Pass them as `bursts.Options { price: 1.5 }`. Check a number from outside with `
 - An outline's order has every item once, by time, and a burst's start and end are those of its first and last items.
 - Batches are refused exactly when one has impossible counts.
 - A ranking has each burst of the chosen level once, and each is at least as strong as all those after it. This is checked for Text and Int keys.
-- Every call ends. No level is above 128 at a scale of 2 or more, and that limit doubles each time that the scale's distance from 1 is halved. So this doesn't rule out running out of memory with a scale very near 1.
+- `in_times`, `in_batches` and `rank` always end. No level is above 128 at a scale of 2 or more, and that limit doubles each time that the scale's distance from 1 is halved. So this doesn't rule out running out of memory with a scale very near 1.
 - No index or whole-number sum goes out of range, for any times or counts, as long as `items` is given one of the outline's own bursts.
 
-The proofs rest on a few facts about logarithms, which are checked on every call that uses them.
+The prover can't follow logarithms, so the few facts that the proofs need about them are checked on every call that uses them. A call would panic if one were false, and the proofs are about calls that don't. They also trust some of the claims in Stet's own library.
 
 ## What's only tested
 The proofs don't say that a burst is ever found. These are tested:
-- The levels cost the least that any could, and the bursts and their strengths follow from them. They're compared with a plain version of the paper's search.
-- Chance clumps seldom count, and ties in a ranking keep their order.
+- The levels cost the least that any could, and the bursts and their strengths follow from them. They're compared with a plain version of the paper's search, to within 1e-7, on up to 400 gaps or batches. So a strength's exact value is only tested too.
+- A burst of batches starts and ends with one whose share is above that of the whole stream. That's tested for scales from 1.01 up. Within about 1e-15 of 1, rounding can outweigh the difference between two levels.
+- How often chance alone makes a burst, at the figures given for `price`. test/chance.stet measures them on 100,000 streams of each size.
+- Ties in a ranking keep their order.
