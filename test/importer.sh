@@ -1,5 +1,6 @@
 #!/bin/sh
-# Adds the package to a new program, as README.md says to, and releases that program.
+# Adds the package to a new program, as README.md says to, and releases that program: first as each
+# of the README's examples, and then as one that relies on the claims of every call.
 #
 # A user's release proves the package's claims again, and can refuse one that `stet prove` accepts
 # here. So only a program outside this project shows that the package can be used.
@@ -24,7 +25,71 @@ readme_block() {
   ' "$package/README.md"
 }
 
-readme_block stet 1 > src/main.stet
+for example in $(seq "$(grep -c '^```stet$' "$package/README.md")"); do
+  readme_block stet "$example" > src/main.stet
+  stet release
+  out/main > "$work/printed"
+  readme_block text "$example" | diff - "$work/printed"
+done
+
+# This user has its own type of key, and allows no guard in its code.
+cat > src/main.stet <<'END'
+must only panic explicitly
+
+import local/bursts { Batch, Options, Outline, Ranked }
+
+data Topic { name: Text, year: Int }
+
+spec fn is_apart(outline: Outline) -> Bool {
+  every j, later in outline.bursts {
+    every earlier in outline.bursts[..j] { earlier.level != later.level or earlier.end < later.start }
+  }
+}
+
+fn of_times(times: [Int], options: Options) -> Outline {
+  claim terminates
+  claim is_apart(result)
+  claim every burst in result.bursts {
+    every at in 0..times.size {
+      (burst.first <= at <= burst.last) == (burst.start <= times[result.order[at]] <= burst.end)
+    }
+  }
+
+  bursts.in_times(times, options)
+}
+
+fn of_batches(batches: [Batch], options: Options) -> Outline {
+  claim terminates
+  claim fails == any batch in batches { batch.matching < 0 or batch.matching > batch.total }
+  claim if succeeds {
+    is_apart(result) and every burst in result.bursts { batches[burst.first].matching > 0 }
+  }
+
+  bursts.in_batches(batches, options)
+}
+
+fn ranked(outlines: Map<Topic, Outline>) -> List<Ranked<Topic>> {
+  claim every at in 1..result.size { result[at - 1].burst.strength >= result[at].burst.strength }
+
+  bursts.rank(outlines)
+}
+
+fn print_items(outline: Outline) {
+  for burst in outline.bursts { Console.print("{outline.items(burst)}") }
+}
+
+fn main() {
+  frost = of_times([0, 100, 101, 102, 103, 104, 200], Options {})
+  flood = of_batches([0, 0, 50].map(matching => Batch { matching, total: 100 }), Options {})
+  print_items(frost)
+  print_items(flood)
+  ranking = ranked(Map.of_pairs([
+    (Topic { name: "frost", year: 2026 }, frost),
+    (Topic { name: "flood", year: 2026 }, flood),
+  ]))
+
+  Console.print(ranking.map(entry => entry.key.name).join(" "))
+}
+END
 stet release
-out/main > "$work/printed"
-readme_block text 1 | diff - "$work/printed"
+test "$(out/main | tail -n 1)" = "flood frost"
