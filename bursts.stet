@@ -57,6 +57,8 @@ pub data Burst {
   strength: F64,
 }
 
+// Every burst has some items, so `items` accepts it. That's a `where`, since an importer can't use
+// a type's claim to prove that call's guard.
 pub type Outline {
   // Each burst is followed by those inside it, and then by later ones.
   pub readonly bursts: List<Burst>,
@@ -66,11 +68,8 @@ pub type Outline {
 
   // The positions of all the events or batches in the list that was searched, in time order.
   pub readonly order: List<Size>,
-}
-  // Every burst has some items, so `items` accepts it.
-  claim every burst in @bursts {
-    burst.first <= burst.last < @order.size and burst.start <= burst.end
-  }
+} where bursts.all(burst => burst.first <= burst.last < order.size)
+  claim every burst in @bursts { burst.start <= burst.end }
 
   // A strength is never NaN or infinite, so any two can be compared.
   claim every burst in @bursts { burst.strength > 0.0 and burst.strength.is_finite() }
@@ -207,6 +206,7 @@ pub fn in_times(times: [Int], options: Options = Options {}) -> Outline {
     strength: span.strength,
   })
 
+  // allow(slow-guard): it's one more pass over the bursts
   Outline { bursts, levels: nesting.levels_of(spans, gap_count), order }
 }
 
@@ -275,6 +275,7 @@ pub fn in_batches(batches: [Batch], options: Options = Options {}) -> Outline fa
     strength: span.strength,
   })
 
+  // allow(slow-guard): it's one more pass over the bursts
   Outline { bursts, levels: nesting.levels_of(spans, steps.size), order: positions(steps.size) }
 }
 

@@ -43,6 +43,8 @@ pub fn Terms.gain(self, step: Step) -> F64 {
   claim result <= 1e23
   claim if step.hits == 0.0 { result <= 0.0 }
 
+  // An importer's release doesn't find the bound without this step.
+  prove step.hits * @reward - @loss(step) <= step.hits * @reward <= 2e22
   step.hits * @reward - @loss(step)
 }
 

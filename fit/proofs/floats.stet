@@ -41,6 +41,8 @@ proof fn raised_is_no_less(product: F64, square: F64, left: Int) {
   claim if left > 0 { raised(product, square, left) >= square }
 
   if left > 0 {
+    // An importer's release doesn't find these by itself.
+    prove product * square >= product and product * square >= square and square * square >= square
     raised_is_no_less(
       if left % 2 == 1 { product * square } else { product },
       square * square,
