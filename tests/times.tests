@@ -11,6 +11,21 @@ fn stream(stretches: [(Int, Int)]) -> List<Int> {
   times
 }
 
+// Returns the times of a stream that starts at 0, and then repeats each list of counts per tick.
+fn ticks(stretches: [(Int, List<Int>)]) -> List<Int> {
+  var times = List<Int>(), time = 0
+  for (repeats, counts) in stretches {
+    for _ in 0..repeats {
+      for count in counts {
+        times.grow_by(count, time)
+        time += 1
+      }
+    }
+  }
+
+  times
+}
+
 fn periods(outline: Outline) -> List<(Int, Int, Int)> {
   outline.bursts.map(burst => (Int(burst.level), burst.start, burst.end))
 }
@@ -63,6 +78,25 @@ test "a crowd of simultaneous events is a burst" {
   outline = in_times(stream([(1, 100), (99, 0), (1, 100)]))
   expect outline.bursts.size == 8
   expect outline.bursts.all(burst => burst.first == 1 and burst.last == 100)
+}
+
+test "a stretch that's slower than the whole stream isn't a burst" {
+  // The stream has 50.4 events a tick, and its last stretch has 50.
+  outline = in_times(ticks([(600, [100, 1]), (30, [50]), (1, [1])]))
+  expect periods(outline) == List.filled_by(600, at => (1, 2 * at, 2 * at))
+}
+
+test "a long surge is found, however its events share their ticks" {
+  // Each of these doubles the rate for 200 ticks.
+  (a, b) = each((2, 2), (0, 4), (1, 3))
+  outline = in_times(ticks([(1000, [1]), (100, [a, b]), (1000, [1])]))
+  [surge] = outline.bursts else panic("there's one burst")
+  expect 999 <= surge.start <= 1001 and 1199 <= surge.end <= 1200
+}
+
+test "a tick with a few events doesn't split a burst that an empty tick leaves whole" {
+  outline = in_times(ticks([(200, [3]), (3, [20]), (1, [each(0, 1, 2)]), (3, [20]), (200, [3])]))
+  expect periods(outline) == [(1, 200, 206), (2, 200, 206)]
 }
 
 test "one repeated time isn't a burst, however fine the clock" {
