@@ -19,6 +19,22 @@ test "every gap has some length" (times: List<u64>) {
   expect gaps_between(times.sorted()).all(gap => gap > 0.0 and gap.is_finite())
 }
 
+type Counts = List<u8> where it.size <= 16
+
+test "the gaps between two events add up to the time between them, within a tick" (drawn: Counts) {
+  var times = List<u64>()
+  for tick, count in drawn { times.grow_by(Int(count % 8), u64(tick)) }
+
+  gaps = gaps_between(times)
+  for from in 0..gaps.size {
+    var length = 0.0
+    for at in from..gaps.size {
+      length += gaps[at]
+      expect (length - F64(times[at + 1] - times[from])).abs() < 1.0
+    }
+  }
+}
+
 test "a level's terms are the difference of two log-likelihoods" {
   gain = terms_at(2, 3.0, reward_for(3.0)).gain(Step { hits: 1.0, exposure: 0.1 })
   expect gain.is_near((F64(9).ln() - 0.9) - (F64(3).ln() - 0.3), 1e-12)

@@ -158,6 +158,25 @@ test "a burst has every event from its start to its end" (sizes: List<u8>, price
   }
 }
 
+test "a burst's events come faster than the whole stream's, whatever the ties" (seed: u16) {
+  var rng = random.new(seed)
+  times = ticks(
+    List.filled_by(
+      4,
+      _ => (
+        1 + rng.below(60),
+        List.filled_by(1 + rng.below(2), _ => [0, 1, 1, 3, 4, 9][rng.below(6)]),
+      ),
+    )
+  )
+
+  for burst in in_times(times, Options { scale: each(1.1, 2.0), price: 0.1 }).bursts {
+    // The stream may have lasted to the end of its last tick.
+    duration = times[times.size - 1] - times[0] + 1
+    expect (burst.last - burst.first) * duration > (times.size - 1) * (burst.end - burst.start)
+  }
+}
+
 test "shifting the times only shifts the bursts" (sizes: List<u8>, drawn: Int) {
   times = clumpy(sizes)
   shift = min(drawn, Int.max_value() - times[times.size - 1])
