@@ -17,8 +17,10 @@
 8. Batches that all have the same share produce no bursts.
 9. A burst's strength is a finite number, and is more than the price of stepping up.
 10. An outline's levels and its bursts say the same thing.
+11. Spreading simultaneous events keeps each inside its tick, so it adds no time to a stream.
+12. A program that imports the package can be proved and released.
 
 ## Other rules
 - A gap or batch that fits two levels equally well gets the lower one.
-- Where events share a tick, the gap to the next tick's events is the empty ticks between them, plus the wider of the two ticks' spacings.
+- The k events of a tick are taken to cut it into k + 1 equal parts. But if every tick from the first to the last has the same number of events, they count as evenly spaced.
 - An empty batch counts toward the n in the price. It can lie inside a burst, but never starts or ends one.

@@ -104,11 +104,11 @@ fn step_for(gap: Length, mean: F64) -> Step {
 
 // Returns the length of each gap, in ticks. None is 0, which would fit an infinitely high level.
 //
-// Events that share a tick are taken to be spread evenly across it. The gap from one tick's events
-// to the next is the empty ticks between them, plus the wider of their two spacings. So:
-// - between two events that are alone in their ticks, it's just the difference of their times
-// - a steady stream stays steady on a clock that's too coarse for it
-// - it's never shorter than a gap inside either tick, so no burst ends partway through a tick
+// The k events of a tick are taken to cut it into k + 1 equal parts, which is where they'd fall on
+// average. So:
+// - each event stays inside its tick, and no time is counted twice
+// - between two events that are alone in their ticks, a gap is just the difference of their times
+// - a gap between ticks is longer than those inside either, so no burst ends partway through a tick
 fn gaps_between(times: [u64]) -> List<Length> {
   proved require times.is_sorted()
 
@@ -123,30 +123,40 @@ fn gaps_between(times: [u64]) -> List<Length> {
   }
 
   crowds = crowd_sizes(times)
-  gaps = List.filled_by(max(times.size - 1, 0), at => {
-    gap_length(times[at + 1] - times[at], min(crowds[at], crowds[at + 1]))
-  })
+  gap_count = max(times.size - 1, 0)
 
-  prove every at in 1..gaps.size { times[at - 1] != times[at] or gaps[at - 1] <= gaps[at] } by {
-    a_tie_is_shortest(crowds[at], times[at + 1] - times[at], min(crowds[at], crowds[at + 1]))
+  // Evenly spaced events stay so, on a clock that's too coarse for them.
+  if gap_count > 0 and fills_ticks_equally(times, crowds) {
+    return List.filled(gap_count, 1.0 / F64(crowds[0]))
   }
 
-  prove every at in 1..gaps.size { times[at] != times[at + 1] or gaps[at] <= gaps[at - 1] } by {
-    a_tie_is_shortest(crowds[at], times[at] - times[at - 1], min(crowds[at - 1], crowds[at]))
-  }
-
-  gaps
+  List.filled_by(gap_count, at => gap_length(times[at + 1] - times[at], crowds[at], crowds[at + 1]))
 }
 
-fn gap_length(elapsed: u64, smaller_crowd: Size) -> Length {
-  require smaller_crowd > 0
+// True if every tick from the first to the last has the same number of events.
+fn fills_ticks_equally(times: [u64], crowds: [Int]) -> Bool {
+  proved require times.is_sorted() and crowds.size == times.size
 
-  claim result >= 1.0 / F64(smaller_crowd)
-  claim if elapsed == 0 { result == 1.0 / F64(smaller_crowd) }
+  for at in 1..times.size {
+    if crowds[at] != crowds[0] or times[at] - times[at - 1] > 1 { return false }
+  }
 
-  empty_ticks = if elapsed == 0 { 0 } else { elapsed - 1 }
-  spacing = 1.0 / F64(smaller_crowd)
-  to_float(empty_ticks) + spacing
+  true
+}
+
+fn gap_length(elapsed: u64, crowd_before: Size, crowd_after: Size) -> Length {
+  claim result >= spacing(crowd_before)
+  claim if elapsed == 0 { result == spacing(crowd_before) } else { result >= spacing(crowd_after) }
+
+  if elapsed == 0 { return spacing(crowd_before) }
+  to_float(elapsed - 1) + (spacing(crowd_before) + spacing(crowd_after))
+}
+
+// The time between a tick's events, and from its edges to the first and the last.
+fn spacing(crowd: Size) -> F64 {
+  claim 1e-17 <= result <= 1.0
+
+  1.0 / F64(crowd + 1)
 }
 
 // Returns, for each event, how many events have its time.

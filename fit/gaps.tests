@@ -4,7 +4,9 @@ test "a gap between lone events is the difference of their times" {
 }
 
 test "events that share a tick are spread across it" {
-  expect gaps_between([0, 5, 5, 5, 5, 6, 6]) == [5.0, 0.25, 0.25, 0.25, 0.5, 0.5]
+  // The events are taken to be at 0.5, at 5.125 to 5.875, and at 6.25 to 6.75.
+  gaps = gaps_between([0] + List.filled(7, u64(5)) + [6, 6, 6])
+  expect gaps == [4.625] + List.filled(6, 0.125) + [0.375, 0.25, 0.25]
 }
 
 test "a steady stream stays steady on a coarse clock" {

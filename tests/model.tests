@@ -117,19 +117,21 @@ test "the levels of distinct times cost the least" (sizes: Few, pick: u8) {
 }
 
 test "so do those of simultaneous events, once they're spread out" (sizes: Few, pick: u8) {
-  var times = List<Int>(), gaps = List<F64>(), time = 0, last_crowd = 0
+  var times = List<Int>(), instants = List<F64>(), time = 0
   for size in sizes {
     crowd = 1 + Int(size % 5)
-    empty_ticks = Int(size / 16)
-    if last_crowd > 0 {
-      gaps.push(F64(empty_ticks) + max(1.0 / F64(last_crowd), 1.0 / F64(crowd)))
-    }
-
-    gaps.grow_by(crowd - 1, 1.0 / F64(crowd))
-    time += empty_ticks + 1
+    time += 1 + Int(size / 16)
     times.grow_by(crowd, time)
-    last_crowd = crowd
+    for place in 1..=crowd { instants.push(F64(time) + F64(place) / F64(crowd + 1)) }
   }
+
+  // The same number of events in every tick are evenly spaced.
+  is_steady = sizes.all(size => size % 5 == sizes[0] % 5)
+    and (times.last() else 0) - (times.first() else 0) == sizes.size - 1
+
+  gaps = List.filled_by(max(times.size - 1, 0), at => {
+    if is_steady { 1.0 } else { instants[at + 1] - instants[at] }
+  })
 
   options = options_from(pick)
   expect_agreement(in_times(times, options), automaton_for_gaps(gaps, options), 1)

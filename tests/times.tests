@@ -74,6 +74,11 @@ test "a steady stream has no bursts on a clock that's too coarse for it" {
   expect in_times(List.filled_by(3000, at => at * per_thousand / 1000)).bursts == []
 }
 
+test "the same number of events in every tick have no bursts, even if stepping up is free" {
+  options = Options { scale: each(1.0 + F64.epsilon(), 1.1, 2.0), price: 0.0 }
+  expect in_times(ticks([(each(2, 49), [each(2, 3, 100)])]), options).bursts == []
+}
+
 test "a crowd of simultaneous events is a burst" {
   outline = in_times(stream([(1, 100), (99, 0), (1, 100)]))
   expect outline.bursts.size == 8

@@ -2,14 +2,6 @@
 
 part of gaps
 
-proof fn a_tie_is_shortest(crowd: Size, elapsed: u64, smaller_crowd: Size) {
-  require 0 < smaller_crowd <= crowd
-
-  claim gap_length(0, crowd) <= gap_length(elapsed, smaller_crowd)
-
-  prove 1.0 / F64(crowd) <= 1.0 / F64(smaller_crowd)
-}
-
 proof fn shorter_is_no_worse(a: Length, b: Length, mean: F64) {
   require 1e-17 <= mean <= 1e21
 
