@@ -222,6 +222,14 @@ spec fn is_one_share(batches: [Batch]) -> Bool {
 // use a scale below 2.
 pub fn in_batches(batches: [Batch], options: Options = Options {}) -> Outline fails InvalidBatch {
   claim fails == any batch in batches { batch.matching < 0 or batch.matching > batch.total }
+
+  // A refusal names the first impossible batch.
+  claim if fails InvalidBatch { position } {
+    position < batches.size
+      and (batches[position].matching < 0 or batches[position].matching > batches[position].total)
+      and every batch in batches[..position] { 0 <= batch.matching <= batch.total }
+  }
+
   claim if succeeds {
     result.order == positions(batches.size)
       and result.levels.size == batches.size
