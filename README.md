@@ -78,7 +78,7 @@ Pass them as `bursts.Options { price: 1.5 }`. Check a number from outside with `
 - Batches that all have the same share produce no bursts, with any options, whatever their sizes. That case is recognized in exact arithmetic before the search, so this says nothing of shares that are only close.
 - A burst never starts or ends with a batch in which nothing matches, such as an empty one.
 - Shifting all the times by the same whole number moves each burst's start and end, and changes nothing else.
-- An outline's order has every item once, by time, and a burst's start and end are those of its first and last items.
+- An outline's order has every item once, by time, with simultaneous events in the order that you gave. A burst's start and end are those of its first and last items.
 - Batches are refused exactly when one has impossible counts, and the failure names the first such batch.
 - A ranking has each burst of the chosen level once, and each is at least as strong as all those after it. This is checked for Text and Int keys.
 - `in_times`, `in_batches` and `rank` always end. No level is above 128 at a scale of 2 or more, and that limit doubles each time that the scale's distance from 1 is halved. So this doesn't rule out running out of memory with a scale very near 1.

@@ -157,6 +157,13 @@ pub fn in_times(times: [Int], options: Options = Options {}) -> Outline {
     every i in 0..j { times[result.order[i]] <= times[result.order[j]] }
   }
 
+  // Simultaneous events keep the order that they were given in.
+  claim every j in 0..times.size {
+    every i in 0..j {
+      if times[result.order[i]] == times[result.order[j]] { result.order[i] < result.order[j] }
+    }
+  }
+
   claim every burst in result.bursts {
     burst.start == times[result.order[burst.first]] and burst.end == times[result.order[burst.last]]
   }
@@ -339,6 +346,12 @@ fn time_order(offsets: [u64]) -> List<Size> {
   claim every at in result { at < offsets.size }
   claim every j in 0..result.size {
     every i in 0..j { offsets[result[i]] <= offsets[result[j]] }
+  }
+
+  claim every j in 0..result.size {
+    every i in 0..j {
+      if offsets[result[i]] == offsets[result[j]] { result[i] < result[j] }
+    }
   }
 
   var order = positions(offsets.size)
