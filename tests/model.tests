@@ -137,6 +137,19 @@ test "so do those of simultaneous events, once they're spread out" (sizes: Few, 
   expect_agreement(in_times(times, options), automaton_for_gaps(gaps, options), 1)
 }
 
+// Few enough that gaps of up to 2^61 fit in an Int's range.
+type Seven = List<u8> where it.size <= 7
+
+test "so do those of times that are spread over an Int's range" (sizes: Seven, pick: u8) {
+  gaps = sizes.map(size => 1 << [0, 1, 20, 40, 59, 60, 61, Int(size / 8)][size % 8])
+  var times: List<Int> = [Int.min_value()]
+  for at, gap in gaps { times.push(times[at] + gap) }
+
+  options = options_from(pick)
+  model = automaton_for_gaps(gaps.map(gap => F64(gap)), options)
+  expect_agreement(in_times(times, options), model, 1)
+}
+
 test "the levels of batches cost the least" (sizes: Few, pick: u8) {
   batches = sizes.map(size => {
     total = [0, 4, 30, 200][size / 64]

@@ -44,3 +44,16 @@ test "a ranking has each burst of its level once, in order" (streams: List<List<
       == outline.bursts.filter(burst => burst.level == 1)
   }
 }
+
+test "ties keep their order in a long ranking too" (picks: List<u8>) {
+  // The keys count down, so the map's order isn't that of the keys.
+  var outlines = Map<Int, Outline>()
+  for at, pick in picks {
+    peak = 50 + Int(pick % 3)
+    outlines[-at] = outline_of([peak, 0, 0, 0, 0, peak])
+  }
+
+  ranking = rank(outlines)
+  expect ranking.size == 2 * picks.size
+  expect ranking.map(entry => (-entry.burst.strength, -entry.key, entry.burst.start)).is_sorted()
+}
