@@ -49,7 +49,7 @@ demo/main.stet is a longer example.
 | `in_times(times, options)` | Outlines the bursts among whole-number times, which may be in any order. |
 | `in_batches(batches, options)` | Outlines the stretches in which a larger share of the items match. It fails with `InvalidBatch` unless each batch has `0 <= matching <= total`. |
 | `outline.bursts` | Each burst, followed by those inside it. A burst has a `level`, `parent`, `start`, `end` and `strength`. |
-| `outline.items(burst)` | The positions of a burst's events or batches in your list, in time order. |
+| `outline.items(burst)` | The positions of a burst's events or batches in your list, in time order. A burst from another outline gets the wrong positions, or panics. |
 | `outline.levels` | The level of each gap or batch, in time order. It's 0 outside all bursts. |
 | `rank(outlines, level)` | All the keys' bursts at one level, strongest first. By default that's level 1, the outermost. Ties keep the map's order. |
 
@@ -57,15 +57,15 @@ A burst's strength is Kleinberg's weight: the natural logarithm of how much like
 
 | Option | Default | What it means |
 |-|-|-|
-| `scale` | 2 | Each level is this many times as intense as the one below. It has to be above 1. Halving its distance from 1 about doubles the levels, and so the time and the number of bursts. Only memory limits those. |
+| `scale` | 2 | Each level is this many times as intense as the one below. It has to be above 1. Halving its distance from 1 about doubles the levels, and so the time and the number of bursts. Only memory limits those. It also about halves what each level gains, so a small scale finds nothing unless there are many items or the price is low. |
 | `price` | 1 | Stepping up a level costs this times ln(n), for n gaps or batches. Of streams of 100 to 500 uniformly random times, 7 to 10 in a hundred have a weak burst at a price of 1, and about 3 in a thousand at 1.5. |
 
-Pass them as `bursts.Options { price: 1.5 }`. Check a number from outside with `bursts.Scale.of(x)` or `bursts.Price.of(x)`, which return none if it's out of range.
+Pass them as `bursts.Options { price: 1.5 }`. Check a number from outside with `bursts.Scale.of(x)` or `bursts.Price.of(x)`, which return none if it's out of range. Give a scale from outside a floor of your own too, such as 1.01. At 1.000001 and a price of 0, three events can make four million bursts.
 
 ## Good to know
-- **Give times in the unit that your clock resolves.** Events with the same time are taken to be spread evenly across that one unit. If whole days are passed as seconds, each day's events look like a crowd in one second.
+- **Give times in the unit that your clock resolves.** Events with the same time are taken to be spread evenly across that one unit. If whole days are passed as seconds, each day's events look like a crowd in one second. A first or last unit that was only partly watched looks quiet, which can make those between a burst.
 - **A stream is measured against itself,** from its first event to its last. A word that's used steadily for one hour, and never again, has no burst in its times. Use batches for keys that come and go.
-- **No level's share of a batch is over 100%.** If half of all the items match, or more, use a scale below 2.
+- **No level's share of a batch is over 100%.** A key whose overall share times the scale is over 100% has no bursts, whatever its batches are, and one that's close to that only has them where nearly everything matches. If about half of all the items match, or more, use a scale below 2.
 - **Size.** Two million shuffled times take about 0.2 s and 110 MB. Apart from the sort, time grows with the number of items times the levels that they reach.
 
 ## What's proved
@@ -89,6 +89,8 @@ The prover can't follow logarithms, so the few facts that the proofs need about 
 ## What's only tested
 The proofs don't say that a burst is ever found. These are tested:
 - The levels cost the least that any could, and the bursts and their strengths follow from them. They're compared with a plain version of the paper's search, to within 1e-7, on up to 400 gaps or batches. So a strength's exact value is only tested too.
-- A burst of batches starts and ends with one whose share is above that of the whole stream. That's tested for scales from 1.01 up. Within about 1e-15 of 1, rounding can outweigh the difference between two levels.
+- A burst of batches starts and ends with one whose share is above that of the whole stream. That's tested for scales from 1.01 up. Very near 1, rounding can outweigh the difference between two levels. That's within about 1e-15 of 1, or about 1e-16 for each batch if the counts add up to more than 2^53.
+- Spreading simultaneous events adds no time to a stream, and a burst's events come faster than the whole stream's. The same number of events in every unit of time produces no bursts, even at a price of 0.
 - How often chance alone makes a burst, at the figures given for `price`. test/chance.stet measures them on 100,000 streams of each size.
 - Ties in a ranking keep their order.
+- A program that imports the package can be released. Its release proves some of the claims again, and test/importer.sh tries that with the examples above.
