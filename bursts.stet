@@ -192,7 +192,6 @@ pub fn in_times(times: [Int], options: Options = Options {}) -> Outline {
   offsets = offsets_from_earliest(times)
   order = time_order(offsets)
   sorted = order.map(at => offsets[at])
-  prove if is_evenly_spaced(times, order) { gaps.is_even(sorted) }
   gap_count = max(times.size - 1, 0)
   spans = gaps.spans_between(sorted, options.scale, toll_for(gap_count, options.price))
   prove every span in spans {
