@@ -55,6 +55,14 @@ fn of_times(times: [Int], options: Options) -> Outline {
     }
   }
 
+  claim every at in 1..times.size {
+    times[result.order[at - 1]] < times[result.order[at]] or result.order[at - 1] < result.order[at]
+  }
+
+  claim if every at in 1..times.size { times[result.order[at]] == times[result.order[at - 1]] + 7 } {
+    result.bursts.is_empty()
+  }
+
   bursts.in_times(times, options)
 }
 
