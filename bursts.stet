@@ -5,11 +5,14 @@ pub module
 
 must only panic explicitly
 
+part background
+
 import ./fit/floats { huge_from, to_float }
 import ./fit/gaps
 import ./fit/nesting
 import ./fit/runs { Step, Toll }
 import ./fit/shares
+import ./fit/timeline { Timeline }
 
 pub type Scale = F64 where it > 1.0 and it.is_finite()
 pub type Price = F64 where it >= 0.0 and it.is_finite()
