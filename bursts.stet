@@ -204,6 +204,11 @@ pub fn in_times(times: [Int], options: Options = Options {}) -> Outline {
     }
   }
 
+  outline_of_events(times, order, spans)
+}
+
+// `order` puts the times in order, and the spans are of the gaps between them.
+fn outline_of_events(times: [Int], take order: List<Size>, spans: [nesting.Span]) -> Outline {
   // Gap i lies between events i and i + 1, so a burst has one more event than it has gaps.
   bursts = spans.map(span => Burst {
     level: span.level,
@@ -216,7 +221,7 @@ pub fn in_times(times: [Int], options: Options = Options {}) -> Outline {
   })
 
   // allow(slow-guard): it's one more pass over the bursts
-  Outline { bursts, levels: nesting.levels_of(spans, gap_count), order }
+  Outline { bursts, levels: nesting.levels_of(spans, max(times.size - 1, 0)), order }
 }
 
 // An empty batch counts as having any share.
