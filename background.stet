@@ -17,6 +17,15 @@ InvalidPeriod is Shown {
   }
 }
 
+// The time at this position is in no period that has any activity.
+pub data InvalidTime { position: Size }
+
+InvalidTime is Shown {
+  fn text(self) -> Text {
+    "the background has no activity at the time at position {@position}"
+  }
+}
+
 pub type Background {
   // The periods that have some activity, in time order.
   pub readonly periods: List<Period>,
@@ -41,4 +50,22 @@ pub fn Background.new(periods: [Period]) -> Background fails InvalidPeriod {
   }
 
   Background { periods: active, timeline }
+}
+
+// Returns each time's tick on the timeline.
+fn Background.ticks_of(self, times: [Int]) -> List<u64> fails InvalidTime {
+  var ticks = List<u64>()
+  for position, time in times {
+    ticks.push(@tick_of(time) else fail InvalidTime { position })
+  }
+
+  ticks
+}
+
+// Returns none if there's no activity at that time.
+fn Background.tick_of(self, time: Int) -> u64? {
+  at = @periods.partition_point(period => period.end < time)
+  period = try @periods.get(at)
+  if time < period.start { return none }
+  @timeline.segments[at].first + u64(i128(time) - period.start)
 }

@@ -7,6 +7,7 @@ must only panic explicitly
 
 part background
 
+import ./fit/activity
 import ./fit/floats { huge_from, to_float }
 import ./fit/gaps
 import ./fit/nesting
@@ -204,6 +205,24 @@ pub fn in_times(times: [Int], options: Options = Options {}) -> Outline {
     }
   }
 
+  outline_of_events(times, order, spans)
+}
+
+// Finds the bursts among events that happened at these times, which may be in any order. A gap's
+// length is the background's activity between its events, so a burst is a stretch in which the
+// events outpace the background.
+pub fn in_times_against(
+  times: [Int],
+  background: Background,
+  options: Options = Options {},
+) -> Outline fails InvalidTime {
+  ticks = background.ticks_of(times)
+  order = time_order(ticks)
+  sorted = order.map(at => ticks[at])
+
+  // The stretches before the first event and after the last count toward the price.
+  toll = toll_for(times.size + 1, options.price)
+  spans = activity.spans_against(sorted, background.timeline, options.scale, toll)
   outline_of_events(times, order, spans)
 }
 

@@ -153,14 +153,14 @@ fn gap_length(elapsed: u64, crowd_before: Size, crowd_after: Size) -> Length {
 }
 
 // The time between a tick's events, and from its edges to the first and the last.
-fn spacing(crowd: Size) -> F64 {
+pub fn spacing(crowd: Size) -> F64 {
   claim 1e-17 <= result <= 1.0
 
   1.0 / F64(crowd + 1)
 }
 
 // Returns, for each event, how many events have its time.
-fn crowd_sizes(times: [u64]) -> List<Int> {
+pub fn crowd_sizes(times: [u64]) -> List<Int> {
   claim result.size == times.size and every crowd in result { 1 <= crowd <= times.size }
   claim every at in 1..times.size { times[at] != times[at - 1] or result[at] == result[at - 1] }
   claim if every at in 1..times.size { times[at] != times[at - 1] } {
@@ -187,7 +187,7 @@ fn crowd_sizes(times: [u64]) -> List<Int> {
 }
 
 // A gap x has the log-likelihood ln(rate) - rate * x, and a level's rate is scale^level.
-fn terms_at(level: Size, scale: F64, reward: Reward) -> Terms {
+pub fn terms_at(level: Size, scale: F64, reward: Reward) -> Terms {
   require level > 0, scale > 1.0, scale.is_finite(), reward <= scale - 1.0
 
   // A gap of the mean length never speaks for a burst.

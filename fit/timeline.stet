@@ -4,6 +4,8 @@
 // The ticks in `first..=last`, which share `activity` evenly. `before` is all the earlier activity.
 pub data Segment { first: u64, last: u64, activity: Int, before: i128 }
 
+pub fn Segment.size(self) -> i128 { i128(@last) - @first + 1 }
+
 pub type Timeline { pub readonly segments: List<Segment> }
 
 pub fn Timeline.new() -> Timeline { Timeline { segments: [] } }
@@ -26,4 +28,8 @@ pub fn Timeline.add(edit self, size: i128, activity: Int) {
     activity,
     before: @total(),
   })
+}
+
+pub fn Timeline.segment_at(self, tick: u64) -> Segment {
+  @segments[@segments.partition_point(segment => segment.last < tick)]
 }

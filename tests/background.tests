@@ -1,8 +1,23 @@
-import bursts { Background, InvalidPeriod, Period }
+import bursts {
+  Background, InvalidPeriod, InvalidTime, Options, Outline, Period, in_times, in_times_against,
+  rank,
+}
 
 // Each period is (start, end, activity).
 fn background_of(periods: [(Int, Int, Int)]) -> Background {
   Background.new(periods.map(((start, end, activity)) => Period { start, end, activity }))
+}
+
+// Returns `count` times, `gap` apart.
+fn steady(start: Int, gap: Int, count: Size) -> List<Int> {
+  List.filled_by(count, at => start + at * gap)
+}
+
+fn summary(outline: Outline) -> List<Text> {
+  outline.bursts.map(burst => {
+    count = outline.items(burst).size
+    "{burst.level}: {burst.start} to {burst.end}, {count} events, {burst.strength.to_fixed(3)}"
+  })
 }
 
 test "the first bad period is named" {
@@ -25,3 +40,81 @@ test "a background may be empty, or cover every time" {
 }
 
 expect "{InvalidPeriod { position: 4 }}".starts_with("the period at position 4 ends before it")
+
+test "the first time with no activity is named, in the caller's order" {
+  background = background_of([(0, 9, 5), (10, 19, 0), (30, 39, 5)])
+  expect in_times_against([39, 0, 25, 12], background) fails InvalidTime { position: 2 }
+  expect in_times_against([9, 10], background) fails InvalidTime { position: 1 }
+  expect in_times_against([each(-1, 29, 40)], background) fails InvalidTime { position: 0 }
+  expect in_times_against([0], background_of([])) fails InvalidTime { position: 0 }
+}
+
+expect "{InvalidTime { position: 4 }}" == "the background has no activity at the time at position 4"
+
+test "fewer than two events have no bursts" {
+  lone = in_times_against([30], background_of([(0, 9, 5), (10, 19, 0), (30, 39, 5)]))
+  expect lone.bursts == [] and lone.levels == [] and lone.order == [0]
+
+  empty = in_times_against([], background_of(each([], [(Int.min_value(), Int.max_value(), 1)])))
+  expect empty.bursts == [] and empty.levels == [] and empty.order == []
+}
+
+test "a new word is a burst" {
+  times = steady(500, 10, 6)
+  outline = in_times_against(times, background_of([(0, 6999, 7000)]))
+  expect outline.levels == [5, 5, 5, 5, 5]
+  expect outline.bursts.map(burst => burst.parent) == [none, 0, 1, 2, 3]
+  expect summary(outline) == [
+    "1: 500 to 550, 6 events, 3.416",
+    "2: 500 to 550, 6 events, 3.366",
+    "3: 500 to 550, 6 events, 3.266",
+    "4: 500 to 550, 6 events, 3.066",
+    "5: 500 to 550, 6 events, 2.666",
+  ]
+
+  expect in_times(times).bursts == []
+}
+
+test "two working days aren't bursts" {
+  times = steady(5, 10, 10) + steady(1005, 10, 10)
+  background = background_of([(0, 99, 100)] + each([], [(100, 999, 0)]) + [(1000, 1099, 100)])
+  outline = in_times_against(times, background, Options { price: each(1.0, 0.0) })
+  expect outline.bursts == [] and outline.levels == List.filled(19, 0)
+  expect in_times(times).bursts.count(burst => burst.level == 1) == 2
+}
+
+test "keeping on through a quiet night is a burst" {
+  outline = in_times_against(steady(5, 10, 20), background_of([(0, 99, 900), (100, 199, 100)]))
+  expect summary(outline) == ["1: 105 to 195, 10 events, 4.348"]
+}
+
+test "a burst reaches across an outage of any length" {
+  delay = each(0, 1_000_000_000_000)
+  times = [10, 50, 96, 97, 98, 99] + [1000, 1001, 1002, 1003, 1050, 1090].map(time => time + delay)
+  background = background_of([(0, 99, 100), (1000 + delay, 1099 + delay, 100)])
+  expect summary(in_times_against(times, background)) == [
+    "1: 96 to {1003 + delay}, 8 events, 4.397",
+    "2: 96 to {1003 + delay}, 8 events, 3.942",
+    "3: 96 to {1003 + delay}, 8 events, 3.032",
+  ]
+}
+
+test "a busy day is a burst only if the background isn't as busy" {
+  times = [0, 0] + List.filled(20, 1) + [2, 2]
+  busy = background_of([(0, 0, 10), (1, 1, 100), (2, 2, 10)])
+  expect in_times_against(times, busy, Options { price: each(1.0, 0.0) }).bursts == []
+  expect summary(in_times_against(times, background_of([(0, 2, 30)])))
+    == ["1: 1 to 1, 20 events, 5.630"]
+}
+
+test "keys are ranked against one background" {
+  background = background_of([(0, 6999, 7000)])
+  ranking = rank(Map<Text, Outline>.of_pairs([
+    ("old", in_times_against([100, 2000, 3000, 3010, 3020, 3030, 3040, 5000, 6900], background)),
+    ("new", in_times_against(steady(500, 10, 6), background)),
+  ]))
+
+  expect ranking.map(entry => {
+    "{entry.key}: {entry.burst.start} to {entry.burst.end}, {entry.burst.strength.to_fixed(3)}"
+  }) == ["new: 500 to 550, 3.416", "old: 3000 to 3040, 2.715"]
+}

@@ -1,0 +1,67 @@
+// The model for event times against a background. It's the one in gaps.stet, with lengths that are
+// measured in activity, and a mean that's taken over the whole background.
+
+import ./floats { huge_from, to_float }
+import ./gaps { crowd_sizes, spacing, terms_at }
+import ./nesting { Span, nest }
+import ./runs { Step, Toll, reward_for }
+import ./timeline { Segment, Timeline }
+
+// Returns the spans of the gaps between events at these ticks, which are in order.
+pub fn spans_against(ticks: [u64], timeline: Timeline, scale: F64, toll: Toll) -> List<Span> {
+  require scale > 1.0, scale.is_finite()
+
+  if ticks.size < 2 { return [] }
+  reward = reward_for(scale)
+  nest(
+    steps_between(ticks, timeline),
+    toll,
+    proof_only(2 * huge_from(scale)),
+    level => terms_at(level, scale, reward),
+  )
+}
+
+// `crowd` is how many events share its tick.
+data Event { tick: u64, segment: Segment, crowd: Size }
+
+// Returns a step for each gap. Its exposure is its length, in mean gaps.
+fn steps_between(ticks: [u64], timeline: Timeline) -> List<Step> {
+  crowds = crowd_sizes(ticks)
+  events = List.filled_by(ticks.size, at => Event {
+    tick: ticks[at],
+    segment: timeline.segment_at(ticks[at]),
+    crowd: crowds[at],
+  })
+
+  // The events cut the whole background into one more stretch than there are events.
+  mean = F64(timeline.total()) / F64(ticks.size + 1)
+  List.filled_by(ticks.size - 1, at => Step {
+    hits: 1.0,
+    exposure: gap_length(events[at], events[at + 1]) / mean,
+  })
+}
+
+// Returns the activity between one event and the next.
+//
+// It's a sum of parts that are each worked out from exact differences. Subtracting two running
+// totals as floats would lose a short gap that comes after a great deal of activity.
+fn gap_length(from: Event, to: Event) -> F64 {
+  if from.tick == to.tick { return part_of_tick(from) }
+  whole_ticks_between(from, to) + (part_of_tick(from) + part_of_tick(to))
+}
+
+// The activity between a tick's events, and from its edges to the first and the last.
+fn part_of_tick(event: Event) -> F64 { per_tick(event.segment) * spacing(event.crowd) }
+
+// Returns the activity in the ticks after that of `from`, and before that of `to`.
+fn whole_ticks_between(from: Event, to: Event) -> F64 {
+  if to.tick <= from.segment.last {
+    return per_tick(from.segment) * to_float(to.tick - from.tick - 1)
+  }
+
+  per_tick(from.segment) * to_float(from.segment.last - from.tick)
+    + F64(to.segment.before - from.segment.before - from.segment.activity)
+    + per_tick(to.segment) * to_float(to.tick - to.segment.first)
+}
+
+fn per_tick(segment: Segment) -> F64 { F64(segment.activity) / F64(segment.size()) }
