@@ -12,6 +12,9 @@ pub fn spans_against(ticks: [u64], timeline: Timeline, scale: F64, toll: Toll) -
   require scale > 1.0, scale.is_finite()
 
   if ticks.size < 2 { return [] }
+
+  // Ties are spread inside their ticks, which would make even a steady stream's gaps uneven.
+  if keeps_pace(ticks, timeline) { return [] }
   reward = reward_for(scale)
   nest(
     steps_between(ticks, timeline),
@@ -19,6 +22,27 @@ pub fn spans_against(ticks: [u64], timeline: Timeline, scale: F64, toll: Toll) -
     proof_only(2 * huge_from(scale)),
     level => terms_at(level, scale, reward),
   )
+}
+
+// True if each tick has the same share of the events as it has of the activity, exactly.
+//
+// A tick with no events ends the loop, so a long timeline doesn't make it longer.
+fn keeps_pace(ticks: [u64], timeline: Timeline) -> Bool {
+  require not ticks.is_empty()
+
+  for segment in timeline.segments {
+    for tick in segment.first..=segment.last {
+      // If a product is too large for an i128, it's larger than the other side.
+      scaled = (segment.size() * count_of(ticks, tick)).checked_mul(timeline.total())
+      if scaled != i128(ticks.size) * segment.activity { return false }
+    }
+  }
+
+  true
+}
+
+fn count_of(ticks: [u64], tick: u64) -> Int {
+  ticks.partition_point(each => each <= tick) - ticks.partition_point(each => each < tick)
 }
 
 // `crowd` is how many events share its tick.
