@@ -1,14 +1,19 @@
 // Compares the package with Kleinberg's automaton as the paper gives it: one Viterbi search over
 // all the levels at once. The model calls nothing of the package's.
 
-import bursts { Batch, Options, Outline, in_batches, in_times }
+import big { Integer }
+import bursts {
+  Background, Batch, Options, Outline, Period, in_batches, in_times, in_times_against,
+}
 import random
+import ./drawn { Stream, random_options, random_stream }
 
 // `fits[step][level]` is the negative log-likelihood of a gap or batch at a level.
-data Automaton { fits: List<List<F64>>, price: F64 }
+// `n` is the number in the price.
+data Automaton { fits: List<List<F64>>, price: F64, n: Int }
 
 fn Automaton.move_cost(self, from: Int, to: Int) -> F64 {
-  if to > from { F64(to - from) * @price * F64(@fits.size).ln() } else { 0.0 }
+  if to > from { F64(to - from) * @price * F64(@n).ln() } else { 0.0 }
 }
 
 fn Automaton.cost_of(self, levels: [Int]) -> F64 {
@@ -68,18 +73,21 @@ fn expect_agreement(outline: Outline, model: Automaton, extra: Int) {
 }
 
 fn automaton_for_gaps(gaps: [F64], options: Options) -> Automaton {
-  if gaps.is_empty() { return Automaton { fits: [], price: options.price } }
-  var total = 0.0
-  for gap in gaps { total += gap }
+  automaton_for_stretches(gaps, gaps.size, gaps.sum(), options)
+}
+
+// The gaps are among `n` stretches, whose lengths add up to `total`.
+fn automaton_for_stretches(gaps: [F64], n: Int, total: F64, options: Options) -> Automaton {
+  if gaps.is_empty() { return Automaton { fits: [], price: options.price, n } }
 
   // The paper shows that no optimum needs more levels than this.
   top = Int((1.0 + (total / least(gaps)).ln() / options.scale.ln()).ceil())
   fits = gaps.map(gap => List.filled_by(top + 1, level => {
-    rate = F64(gaps.size) / total * options.scale.pow(F64(level))
+    rate = F64(n) / total * options.scale.pow(F64(level))
     rate * gap - rate.ln()
   }))
 
-  Automaton { fits, price: options.price }
+  Automaton { fits, price: options.price, n }
 }
 
 // The binomial coefficient is left out, since it's the same at every level.
@@ -95,7 +103,7 @@ fn automaton_for_batches(batches: [Batch], options: Options) -> Automaton {
     surprise(batch.matching, share) + surprise(batch.total - batch.matching, 1.0 - share)
   }))
 
-  Automaton { fits, price: options.price }
+  Automaton { fits, price: options.price, n: fits.size }
 }
 
 fn surprise(count: Int, chance: F64) -> F64 {
@@ -171,10 +179,6 @@ fn wandering_levels(edit rng: random.Rng) -> List<Int> {
   levels
 }
 
-fn random_options(edit rng: random.Rng) -> Options {
-  Options { scale: 1.3 + 5.0 * rng.float().powi(3), price: 2.0 * rng.float() }
-}
-
 test "the levels of a long, noisy stream of times cost the least" (seed: u16) {
   var rng = random.new(seed)
   gaps = wandering_levels(edit rng).map(level => 1 + rng.below(1000 >> level))
@@ -193,4 +197,87 @@ test "so do those of a long, noisy stream of batches" (seed: u16) {
 
   options = random_options(edit rng)
   expect_agreement(in_batches(batches, options), automaton_for_batches(batches, options), 0)
+}
+
+data Fraction { over: Integer, under: Integer }
+
+fn Fraction.minus(self, other: Fraction) -> F64 {
+  over = @over.mul(other.under).sub(other.over.mul(@under))
+  over.divide_to_float(@under.mul(other.under)) else panic("it's finite")
+}
+
+fn size_of(period: Period) -> Integer { Integer.from_i128(i128(period.end) - period.start + 1) }
+
+// Returns exactly how much activity came before event `at` of these times, which are in order.
+fn activity_before(at: Int, times: [Int], periods: [Period]) -> Fraction {
+  time = times[at]
+  own = periods.first_where(period => period.start <= time <= period.end) else panic("it has one")
+  earlier = periods.filter(period => period.end < time).sum(period => i128(period.activity))
+
+  // The k events of a tick cut it into k + 1 equal parts.
+  parts = times.count(other => other == time) + 1
+  place = times[..=at].count(other => other == time)
+  parts_before = Integer.from_i128((i128(time) - own.start) * parts + place)
+  under = size_of(own).mul_int(parts)
+  over = Integer.from_i128(earlier).mul(under).add(parts_before.mul_int(own.activity))
+  Fraction { over, under }
+}
+
+// If the ticks that have events each have their share of them, none is left for the other ticks.
+fn is_in_proportion(times: [Int], periods: [Period]) -> Bool {
+  total = Integer.from_i128(periods.sum(period => i128(period.activity)))
+  periods.all(period => times.filter(time => period.start <= time <= period.end).all(time => {
+    total.mul(size_of(period)).mul_int(times.count(other => other == time))
+      == Integer.from_int(period.activity).mul_int(times.size)
+  }))
+}
+
+fn expect_agreement_against(stream: Stream, options: Options) {
+  times = stream.times.sorted()
+  total = F64(stream.periods.sum(period => i128(period.activity)))
+  places = List.filled_by(times.size, at => activity_before(at, times, stream.periods))
+  is_steady = is_in_proportion(times, stream.periods)
+  gaps = List.filled_by(max(times.size - 1, 0), at => {
+    if is_steady { total / F64(times.size) } else { places[at + 1].minus(places[at]) }
+  })
+
+  outline = in_times_against(stream.times, Background.new(stream.periods), options)
+  expect_agreement(outline, automaton_for_stretches(gaps, times.size + 1, total, options), 1)
+  expect outline.order.map(at => stream.times[at]) == times
+  for burst in outline.bursts {
+    expect burst.start == times[burst.first] and burst.end == times[burst.last]
+  }
+}
+
+test "the levels of times against a background cost the least" (seed: u16) {
+  var rng = random.new(seed)
+  stream = random_stream(edit rng, bits: each(1, 4, 12))
+  expect_agreement_against(stream, random_options(edit rng))
+}
+
+test "so do they if the periods and their activities are huge" (seed: u16) {
+  var rng = random.new(seed)
+  stream = random_stream(edit rng, bits: 59)
+  expect_agreement_against(stream, Options { scale: 8.0, price: rng.float() })
+}
+
+test "so do they if a period has every time" {
+  (low, top) = (Int.min_value(), Int.max_value())
+  periods: List<Period> = [Period { start: low, end: top, activity: each(1, top) }]
+  times: List<Int> = [low, low + 1, low + 2, 0, top - 1, top, top, top]
+  expect_agreement_against(Stream { periods, times }, Options {})
+}
+
+test "so do they if a short gap comes after more activity than 64 bits hold" {
+  top = Int.max_value()
+  periods = List.filled_by(1024, at => Period { start: at, end: at, activity: top }) + [
+    Period { start: 1024, end: top - 1, activity: 1 },
+    Period { start: top, end: top, activity: 1 },
+  ]
+
+  times: List<Int> = [3, top - 9, top - 5, top - 4, top - 4, top - 4, top - 1, top]
+  expect_agreement_against(Stream { periods, times }, Options {})
+
+  // That's higher than any level that times can reach without a background.
+  expect in_times_against(times, Background.new(periods)).levels.max() == 131
 }
