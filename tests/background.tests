@@ -1,7 +1,9 @@
 import bursts {
-  Background, InvalidPeriod, InvalidTime, Options, Outline, Period, in_times, in_times_against,
-  rank,
+  Background, Burst, InvalidPeriod, InvalidTime, Options, Outline, Period, in_times,
+  in_times_against, rank,
 }
+import random
+import ./drawn { Stream, random_options, random_stream, up_to }
 
 // Each period is (start, end, activity).
 fn background_of(periods: [(Int, Int, Int)]) -> Background {
@@ -117,4 +119,61 @@ test "keys are ranked against one background" {
   expect ranking.map(entry => {
     "{entry.key}: {entry.burst.start} to {entry.burst.end}, {entry.burst.strength.to_fixed(3)}"
   }) == ["new: 500 to 550, 3.416", "old: 3000 to 3040, 2.715"]
+}
+
+fn outline_of(stream: Stream, options: Options) -> Outline {
+  in_times_against(stream.times, Background.new(stream.periods), options)
+}
+
+// Returns the stream with new amounts of idle time, some of which is given as periods.
+fn with_other_idle_time(stream: Stream, first_start: Int, edit rng: random.Rng) -> Stream {
+  var periods = List<Period>(), times = copy stream.times, start = first_start
+  for period in stream.periods.filter(period => period.activity > 0) {
+    end = start + (period.end - period.start)
+    periods.push(Period { start, end, activity: period.activity })
+    for at, time in stream.times {
+      if period.start <= time <= period.end { times[at] = start + (time - period.start) }
+    }
+
+    idle = rng.below(2) * up_to(edit rng, 58)
+    if idle > 0 and rng.below(2) == 0 {
+      periods.push(Period { start: end + 1, end: end + idle, activity: 0 })
+    }
+
+    start = end + idle + 1
+  }
+
+  Stream { periods, times }
+}
+
+test "neither idle time nor a shift changes anything but the bursts' times" (seed: u16) {
+  var rng = random.new(seed)
+  stream = random_stream(edit rng, bits: each(3, 59))
+  moved = with_other_idle_time(stream, each(Int.min_value(), 0), edit rng)
+  options = random_options(edit rng)
+
+  before = outline_of(stream, options)
+  after = outline_of(moved, options)
+  expect after.order == before.order and after.levels == before.levels
+  expect after.bursts == before.bursts.map(burst => Burst {
+    ..burst,
+    start: moved.times[before.order[burst.first]],
+    end: moved.times[before.order[burst.last]],
+  })
+}
+
+test "a burst has every event from its start to its end, whatever the background" (seed: u16) {
+  var rng = random.new(seed)
+  stream = random_stream(edit rng, bits: each(2, 59))
+  outline = outline_of(stream, Options { scale: each(1.1, 2.0), price: each(0.0, 0.3) })
+  for burst in outline.bursts {
+    for at, time in stream.times {
+      expect outline.items(burst).has(at) == (burst.start <= time <= burst.end)
+    }
+  }
+}
+
+test "two events can be a burst, even in one tick" {
+  outline = in_times_against([7, each(7, 8)], background_of([(0, 99, 1)]), Options { scale: 4.0 })
+  expect outline.bursts[0].first == 0 and outline.bursts[0].last == 1
 }
