@@ -1,5 +1,5 @@
 // Runs each call on a large input, checks what it finds, and prints how long it took.
-import bursts { Batch, Options, Outline }
+import bursts { Background, Batch, Options, Outline, Period }
 import random
 
 const size = 2_000_000
@@ -54,8 +54,56 @@ fn many_keys() {
   check(ranking[0].key == outlines.size - 1, "the key with the highest peaks is first")
 }
 
+// Each minute is busier than the last, until the hour comes round. Times are in seconds.
+fn minutes(count: Size) -> Background {
+  Background.new(List.filled_by(count, at => Period {
+    start: at * 60,
+    end: at * 60 + 59,
+    activity: 100 + at % 60,
+  }))
+}
+
+// Ranks 20,000 keys of 100 events each, and returns how long that took.
+fn rank_against_minutes(count: Size) -> Duration {
+  background = timed("a background of {count} minutes", () => minutes(count))
+  var rng = random.new(1)
+  keys = List.filled_by(20_000, key => List.filled_by(100, _ => {
+    rng.below(if key == 777 { count } else { count * 60 })
+  }))
+
+  start = Clock.monotonic()
+  var outlines = Map<Int, Outline>()
+  for key, times in keys { outlines[key] = bursts.in_times_against(times, background) }
+
+  ranking = bursts.rank(outlines)
+  elapsed = Clock.monotonic() - start
+  Console.print("20,000 keys against it: {elapsed}")
+  check(ranking[0].key == 777, "the key that's only used at the start is first")
+  elapsed
+}
+
+fn many_keys_against_a_background() {
+  day = rank_against_minutes(1440)
+  year = rank_against_minutes(525_600)
+  check(year < 5s, "a year takes a few seconds at most")
+  check(year < day * 20, "365 times the periods take nothing like 365 times as long")
+}
+
+// Every tick has to be looked at to see that this keeps pace.
+fn one_steady_key() {
+  background = Background.new([Period { start: 0, end: size / 2 - 1, activity: 1 }])
+  times = List.filled_by(size, at => at / 2)
+  outline = timed("one steady key", () => {
+    bursts.in_times_against(times, background, Options { price: 0.0 })
+  })
+
+  check(outline.bursts.is_empty(), "it has no bursts")
+}
+
 fn main() {
   shuffled_times()
   one_crowd()
   many_keys()
+  many_keys_against_a_background()
+  one_steady_key()
 }
