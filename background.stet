@@ -52,20 +52,20 @@ pub fn Background.new(periods: [Period]) -> Background fails InvalidPeriod {
   Background { periods: active, timeline }
 }
 
-// Returns each time's tick on the timeline.
-fn Background.ticks_of(self, times: [Int]) -> List<u64> fails InvalidTime {
-  var ticks = List<u64>()
+// Returns each time's place on the timeline.
+fn Background.places_of(self, times: [Int]) -> List<Place> fails InvalidTime {
+  var places = List<Place>()
   for position, time in times {
-    ticks.push(@tick_of(time) else fail InvalidTime { position })
+    places.push(@place_of(time) else fail InvalidTime { position })
   }
 
-  ticks
+  places
 }
 
 // Returns none if there's no activity at that time.
-fn Background.tick_of(self, time: Int) -> u64? {
+fn Background.place_of(self, time: Int) -> Place? {
   at = @periods.partition_point(period => period.end < time)
   period = try @periods.get(at)
   if time < period.start { return none }
-  @timeline.segments[at].first + u64(i128(time) - period.start)
+  Place { segment: at, tick: @timeline.segments[at].first + u64(i128(time) - period.start) }
 }

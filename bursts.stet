@@ -13,7 +13,7 @@ import ./fit/gaps
 import ./fit/nesting
 import ./fit/runs { Step, Toll }
 import ./fit/shares
-import ./fit/timeline { Timeline }
+import ./fit/timeline { Place, Timeline }
 
 pub type Scale = F64 where it > 1.0 and it.is_finite()
 pub type Price = F64 where it >= 0.0 and it.is_finite()
@@ -216,9 +216,9 @@ pub fn in_times_against(
   background: Background,
   options: Options = Options {},
 ) -> Outline fails InvalidTime {
-  ticks = background.ticks_of(times)
-  order = time_order(ticks)
-  sorted = order.map(at => ticks[at])
+  places = background.places_of(times)
+  order = time_order(places.map(place => place.tick))
+  sorted = order.map(at => places[at])
 
   // The stretches before the first event and after the last count toward the price.
   toll = toll_for(times.size + 1, options.price)

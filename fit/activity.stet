@@ -5,19 +5,19 @@ import ./floats { huge_from, to_float }
 import ./gaps { crowd_sizes, spacing, terms_at }
 import ./nesting { Span, nest }
 import ./runs { Step, Toll, reward_for }
-import ./timeline { Segment, Timeline }
+import ./timeline { Place, Segment, Timeline }
 
-// Returns the spans of the gaps between events at these ticks, which are in order.
-pub fn spans_against(ticks: [u64], timeline: Timeline, scale: F64, toll: Toll) -> List<Span> {
+// Returns the spans of the gaps between events at these places, which are in order.
+pub fn spans_against(places: [Place], timeline: Timeline, scale: F64, toll: Toll) -> List<Span> {
   require scale > 1.0, scale.is_finite()
 
-  if ticks.size < 2 { return [] }
+  if places.size < 2 { return [] }
 
   // Ties are spread inside their ticks, which would make even a steady stream's gaps uneven.
-  if keeps_pace(ticks, timeline) { return [] }
+  if keeps_pace(places.map(place => place.tick), timeline) { return [] }
   reward = reward_for(scale)
   nest(
-    steps_between(ticks, timeline),
+    steps_between(places, timeline),
     toll,
     proof_only(2 * huge_from(scale)),
     level => terms_at(level, scale, reward),
@@ -49,17 +49,17 @@ fn count_of(ticks: [u64], tick: u64) -> Int {
 data Event { tick: u64, segment: Segment, crowd: Size }
 
 // Returns a step for each gap. Its exposure is its length, in mean gaps.
-fn steps_between(ticks: [u64], timeline: Timeline) -> List<Step> {
-  crowds = crowd_sizes(ticks)
-  events = List.filled_by(ticks.size, at => Event {
-    tick: ticks[at],
-    segment: timeline.segment_at(ticks[at]),
+fn steps_between(places: [Place], timeline: Timeline) -> List<Step> {
+  crowds = crowd_sizes(places.map(place => place.tick))
+  events = List.filled_by(places.size, at => Event {
+    tick: places[at].tick,
+    segment: timeline.segments[places[at].segment],
     crowd: crowds[at],
   })
 
   // The events cut the whole background into one more stretch than there are events.
-  mean = F64(timeline.total()) / F64(ticks.size + 1)
-  List.filled_by(ticks.size - 1, at => Step {
+  mean = F64(timeline.total()) / F64(places.size + 1)
+  List.filled_by(places.size - 1, at => Step {
     hits: 1.0,
     exposure: gap_length(events[at], events[at + 1]) / mean,
   })

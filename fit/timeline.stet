@@ -6,6 +6,9 @@ pub data Segment { first: u64, last: u64, activity: Int, before: i128 }
 
 pub fn Segment.size(self) -> i128 { i128(@last) - @first + 1 }
 
+// A tick, with the position of the segment that it's in.
+pub data Place { segment: Size, tick: u64 }
+
 pub type Timeline { pub readonly segments: List<Segment> }
 
 pub fn Timeline.new() -> Timeline { Timeline { segments: [] } }
@@ -28,8 +31,4 @@ pub fn Timeline.add(edit self, size: i128, activity: Int) {
     activity,
     before: @total(),
   })
-}
-
-pub fn Timeline.segment_at(self, tick: u64) -> Segment {
-  @segments[@segments.partition_point(segment => segment.last < tick)]
 }
