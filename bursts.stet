@@ -13,7 +13,7 @@ import ./fit/gaps
 import ./fit/nesting
 import ./fit/runs { Step, Toll }
 import ./fit/shares
-import ./fit/timeline { Place, Timeline }
+import ./fit/timeline { Place, Segment, Timeline }
 
 pub type Scale = F64 where it > 1.0 and it.is_finite()
 pub type Price = F64 where it >= 0.0 and it.is_finite()
@@ -144,6 +144,32 @@ pub fn Outline.items(self, burst: Burst) -> [Size] {
   @order[burst.first..=burst.last]
 }
 
+// True if the order has every event once, by time, with simultaneous ones as they were given.
+spec fn is_time_order(order: [Size], times: [Int]) -> Bool {
+  order.size == times.size
+    and times.size <= Size.max_items()
+    and is_permutation(order, positions(times.size))
+    and every at in order { at < times.size }
+    and every j in 0..times.size {
+      every i in 0..j {
+        times[order[i]] < times[order[j]]
+          or (times[order[i]] == times[order[j]] and order[i] < order[j])
+      }
+    }
+}
+
+// True if the burst starts and ends with its own events, and has every event from its start to its
+// end. So it doesn't split simultaneous events.
+spec fn has_its_events(burst: Burst, order: [Size], times: [Int]) -> Bool {
+  burst.first <= burst.last < order.size
+    and every at in order { at < times.size }
+    and burst.start == times[order[burst.first]]
+    and burst.end == times[order[burst.last]]
+    and every at in 0..order.size {
+      (burst.first <= at <= burst.last) == (burst.start <= times[order[at]] <= burst.end)
+    }
+}
+
 spec fn is_evenly_spaced(times: [Int], order: [Size]) -> Bool {
   in_order = order.map(at => times.get(at) else 0)
   every at in 1..in_order.size { in_order[at] - in_order[at - 1] == in_order[1] - in_order[0] }
@@ -154,31 +180,8 @@ spec fn is_evenly_spaced(times: [Int], order: [Size]) -> Bool {
 // Give the times in the unit that their clock resolves. Events that have the same time are taken to
 // be spread evenly across that one unit.
 pub fn in_times(times: [Int], options: Options = Options {}) -> Outline {
-  // The order has every event once, by time, and a burst starts and ends with its events.
-  claim result.order.size == times.size and is_permutation(result.order, positions(times.size))
-  claim every at in result.order { at < times.size }
-  claim every j in 0..times.size {
-    every i in 0..j { times[result.order[i]] <= times[result.order[j]] }
-  }
-
-  // Simultaneous events keep the order that they were given in.
-  claim every j in 0..times.size {
-    every i in 0..j {
-      if times[result.order[i]] == times[result.order[j]] { result.order[i] < result.order[j] }
-    }
-  }
-
-  claim every burst in result.bursts {
-    burst.start == times[result.order[burst.first]] and burst.end == times[result.order[burst.last]]
-  }
-
-  // A burst has every event from its start to its end, so it never splits simultaneous events.
-  claim every burst in result.bursts {
-    every at in 0..times.size {
-      (burst.first <= at <= burst.last) == (burst.start <= times[result.order[at]] <= burst.end)
-    }
-  }
-
+  claim is_time_order(result.order, times)
+  claim every burst in result.bursts { has_its_events(burst, result.order, times) }
   claim result.levels.size == max(times.size - 1, 0)
 
   // A clump that can't pay the price of stepping up isn't a burst.
@@ -198,13 +201,6 @@ pub fn in_times(times: [Int], options: Options = Options {}) -> Outline {
   sorted = order.map(at => offsets[at])
   gap_count = max(times.size - 1, 0)
   spans = gaps.spans_between(sorted, options.scale, toll_for(gap_count, options.price))
-  prove every span in spans {
-    every at in 0..times.size {
-      (span.from <= at <= span.to)
-        == (times[order[span.from]] <= times[order[at]] <= times[order[span.to]])
-    }
-  }
-
   outline_of_events(times, order, spans)
 }
 
@@ -216,6 +212,34 @@ pub fn in_times_against(
   background: Background,
   options: Options = Options {},
 ) -> Outline fails InvalidTime {
+  claim fails == any time in times { not background.is_active_at(time) }
+
+  // A refusal names the first time that has no activity.
+  claim if fails InvalidTime { position } {
+    position < times.size
+      and not background.is_active_at(times[position])
+      and every time in times[..position] { background.is_active_at(time) }
+  }
+
+  claim if succeeds {
+    is_time_order(result.order, times)
+      and every burst in result.bursts { has_its_events(burst, result.order, times) }
+      and result.levels.size == max(times.size - 1, 0)
+  }
+
+  claim if succeeds and times.size < 2 { result.bursts.is_empty() }
+
+  // A clump that can't pay the price of stepping up isn't a burst.
+  claim if succeeds {
+    every burst in result.bursts { burst.strength > options.price * F64(times.size + 1).ln() }
+  }
+
+  // The search ends, since there's a level that no gap is short enough to reach.
+  claim terminates
+  claim if succeeds {
+    every burst in result.bursts { burst.level <= 2 * huge_from(options.scale) }
+  }
+
   places = background.places_of(times)
   order = time_order(places.map(place => place.tick))
   sorted = order.map(at => places[at])
@@ -228,6 +252,26 @@ pub fn in_times_against(
 
 // `order` puts the times in order, and the spans are of the gaps between them.
 fn outline_of_events(times: [Int], take order: List<Size>, spans: [nesting.Span]) -> Outline {
+  proved require is_time_order(order, times)
+  proved require nesting.is_outline(spans, max(times.size - 1, 0), 0.0)
+  proved require every span in spans {
+    (span.from == 0 or times[order[span.from - 1]] < times[order[span.from]])
+      and (span.to == times.size - 1 or times[order[span.to]] < times[order[span.to + 1]])
+  }
+
+  claim result.order == old order and result.levels.size == max(times.size - 1, 0)
+  claim every burst in result.bursts { has_its_events(burst, result.order, times) }
+  claim result.bursts.size == spans.size and every at, burst in result.bursts {
+    burst.level == spans[at].level and burst.strength == spans[at].strength
+  }
+
+  prove every span in spans {
+    every at in 0..times.size {
+      (span.from <= at <= span.to)
+        == (times[order[span.from]] <= times[order[at]] <= times[order[span.to]])
+    }
+  }
+
   // Gap i lies between events i and i + 1, so a burst has one more event than it has gaps.
   bursts = spans.map(span => Burst {
     level: span.level,

@@ -10,7 +10,21 @@ pub fn to_float(n: u64) -> F64 {
   F64(u32(n >> 32)) * 4_294_967_296.0 + F64(u32.wrap(n))
 }
 
+// This is F64(n) too, though it may be rounded twice.
+pub fn wide_to_float(n: i128) -> F64 {
+  require 0 <= n <= i128(1) << 112
+
+  claim 0.0 <= result <= 1e34
+  claim if n > 0 { result >= 1.0 }
+
+  high = Size(n / (i128(1) << 64))
+  prove high <= 1 << 48
+  prove F64(high) <= 3e14
+  F64(high) * 18_446_744_073_709_551_616.0 + to_float(u64.wrap(n))
+}
+
 pub const two_to_the_128 = 340282366920938463463374607431768211456.0
+pub const two_to_the_256 = two_to_the_128 * two_to_the_128
 
 // How many times 1 has to be halved to be no more than base - 1. It's at most 52 for an F64.
 pub spec fn halvings(base: F64) -> Int {
@@ -21,7 +35,7 @@ pub spec fn halvings(base: F64) -> Int {
   range_list(0, 52).find_where(k => base >= least_base(k + 7)) else 52
 }
 
-// A power of `base` is at least 2^128 from this exponent on.
+// A power of `base` is at least 2^128 from this exponent on, and 2^256 from twice that.
 pub spec fn huge_from(base: F64) -> Int { 1 << (halvings(base) + 7) }
 
 // This is the same as base.powi(exponent).
@@ -31,6 +45,7 @@ pub fn power(base: F64, exponent: Size) -> F64 {
   claim result >= 1.0
   claim if exponent == 0 { result == 1.0 }
   claim if base > 1.0 and exponent >= huge_from(base) { result >= two_to_the_128 }
+  claim if base > 1.0 and exponent >= 2 * huge_from(base) { result >= two_to_the_256 }
 
   proof if base > 1.0 and exponent >= huge_from(base) {
     raised_is_huge(1.0, base, exponent, halvings(base) + 7)

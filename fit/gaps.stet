@@ -3,7 +3,7 @@
 
 part proofs/gaps
 
-import ./floats { huge_from, power, to_float, two_to_the_128 }
+import ./floats { huge_from, power, to_float, two_to_the_128, two_to_the_256 }
 import ./nesting { Span, is_outline, nest }
 import ./runs { Reward, Step, Terms, Toll, is_no_worse, reward_for }
 
@@ -13,6 +13,9 @@ pub spec fn is_even(times: [u64]) -> Bool {
 
 // True if the step could be that of a gap, whose Length is at least this share of the mean.
 spec fn is_gap(step: Step) -> Bool { step.hits == 1.0 and step.exposure >= 5e-39 }
+
+// The same for a gap that's measured in a background's activity, which can be a far smaller share.
+pub spec fn is_weighted_gap(step: Step) -> Bool { step.hits == 1.0 and step.exposure >= 1e-72 }
 
 // Returns the spans of the gaps between these times, which are in order.
 pub fn spans_between(times: [u64], scale: F64, toll: Toll) -> List<Span> {
@@ -200,6 +203,12 @@ pub fn terms_at(level: Size, scale: F64, reward: Reward) -> Terms {
     }
   }
 
+  claim if level > 2 * huge_from(scale) {
+    every step: Step {
+      if is_weighted_gap(step) { result.gain(step) <= 0.0 }
+    }
+  }
+
   penalty = (scale - 1.0) * power(scale, level - 1)
   prove if level == 1 { penalty == scale - 1.0 }
   terms = Terms { reward, penalty }
@@ -207,6 +216,12 @@ pub fn terms_at(level: Size, scale: F64, reward: Reward) -> Terms {
     if level > huge_from(scale) and is_gap(step) { terms.gain(step) <= 0.0 }
   } by {
     no_gap_gains(terms, step, scale - 1.0, power(scale, level - 1))
+  }
+
+  prove every step: Step {
+    if level > 2 * huge_from(scale) and is_weighted_gap(step) { terms.gain(step) <= 0.0 }
+  } by {
+    no_weighted_gap_gains(terms, step, scale - 1.0, power(scale, level - 1))
   }
 
   terms

@@ -3,6 +3,10 @@
 
 // The ticks in `first..=last`, which share `activity` evenly. `before` is all the earlier activity.
 pub data Segment { first: u64, last: u64, activity: Int, before: i128 }
+  where first <= last and activity > 0 and 0 <= before <= most_activity
+
+// No list is long enough for its Ints to add up to more.
+const most_activity = i128(1) << 111
 
 pub fn Segment.size(self) -> i128 { i128(@last) - @first + 1 }
 
@@ -10,6 +14,30 @@ pub fn Segment.size(self) -> i128 { i128(@last) - @first + 1 }
 pub data Place { segment: Size, tick: u64 }
 
 pub type Timeline { pub readonly segments: List<Segment> }
+  // Each segment starts where the one before it ends.
+  claim every at, segment in @segments {
+    if at == 0 {
+      segment.first == 0 and segment.before == 0
+    } else {
+      segment.first == @segments[at - 1].last + 1
+        and segment.before == @segments[at - 1].before + @segments[at - 1].activity
+    }
+  }
+
+  claim every j in 0..@segments.size {
+    every i in 0..j { is_earlier(@segments[i], @segments[j]) }
+  }
+
+  claim every at, segment in @segments { segment.before <= at * Int.max_value() }
+
+pub spec fn is_earlier(a: Segment, b: Segment) -> Bool {
+  a.last < b.first and a.before + a.activity <= b.before
+}
+
+pub spec fn Timeline.has(self, place: Place) -> Bool {
+  place.segment < @segments.size
+    and @segments[place.segment].first <= place.tick <= @segments[place.segment].last
+}
 
 pub fn Timeline.new() -> Timeline { Timeline { segments: [] } }
 
@@ -24,6 +52,8 @@ pub fn Timeline.total(self) -> i128 {
 
 // Adds a segment of `size` ticks at the end.
 pub fn Timeline.add(edit self, size: i128, activity: Int) {
+  require activity > 0, 0 < size <= (1 << 64) - @tick_count()
+
   first = @tick_count()
   @segments.push(Segment {
     first: u64(first),

@@ -56,9 +56,16 @@ proof fn raised_is_huge(product: F64, square: F64, left: Int, squarings: Int) {
   require square >= least_base(squarings), left >= 1 << squarings
   decreases squarings
   claim raised(product, square, left) >= two_to_the_128
+  claim if left >= 2 << squarings { raised(product, square, left) >= two_to_the_256 }
 
   if squarings == 0 {
     raised_is_no_less(product, square, left)
+    prove square * square >= two_to_the_256
+    raised_is_no_less(
+      if left % 2 == 1 { product * square } else { product },
+      square * square,
+      left / 2,
+    )
   } else {
     squaring_gets_closer(square, squarings)
     raised_is_huge(

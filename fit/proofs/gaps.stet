@@ -27,3 +27,27 @@ proof fn stays_above(x: F64, small: F64, large: F64) {
 
   claim small * (x * large) >= x
 }
+
+proof fn no_weighted_gap_gains(terms: Terms, step: Step, excess: F64, rate: F64) {
+  require is_weighted_gap(step), excess >= 1e-16, rate >= two_to_the_256
+  require terms.reward <= excess, terms.penalty == excess * rate
+
+  claim terms.gain(step) <= 0.0
+
+  // These numbers are too extreme for the prover to bound their rounding, so each case rounds the
+  // excess down to a constant. The loss is then still 100,000 times that constant.
+  least = if excess >= 1.0 {
+    1.0
+  } else if excess >= 1e-4 {
+    1e-4
+  } else if excess >= 1e-8 {
+    1e-8
+  } else if excess >= 1e-12 {
+    1e-12
+  } else {
+    1e-16
+  }
+
+  prove excess * rate >= least * rate >= least * two_to_the_256
+  prove step.exposure * terms.penalty >= 1e-72 * terms.penalty >= 1e-72 * (least * two_to_the_256)
+}
