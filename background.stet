@@ -31,7 +31,7 @@ pub type Background {
   pub readonly periods: List<Period>,
 
   // It has a segment for each of those periods.
-  timeline: Timeline,
+  internal readonly timeline: Timeline,
 }
   claim @timeline.segments.size == @periods.size
     and every at, period in @periods { is_segment_for(@timeline.segments[at], period) }
@@ -104,7 +104,7 @@ spec fn Background.is_place_of(self, place: Place, time: Int) -> Bool {
 }
 
 // Returns each time's place on the timeline.
-fn Background.places_of(self, times: [Int]) -> List<Place> fails InvalidTime {
+internal fn Background.places_of(self, times: [Int]) -> List<Place> fails InvalidTime {
   claim fails == any time in times { not @is_active_at(time) }
   claim if fails InvalidTime { position } {
     position < times.size

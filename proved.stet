@@ -1,5 +1,5 @@
 // Laws about the package's calls. This file has no "pub module" line, so users can't import it.
-import ./bursts { Burst, Options, in_times, offsets_from_earliest }
+import ./bursts { Background, Burst, Options, in_times, in_times_against, offsets_from_earliest }
 import ./fit/floats { halvings, huge_from }
 
 spec fn is_shifted(after: Burst, before: Burst, shift: Int) -> Bool {
@@ -54,4 +54,68 @@ pub proof fn few_levels_can_be_reached(options: Options, k: Size) {
   claim huge_from(options.scale) <= 128 << k
 
   prove halvings(options.scale) <= k by { cases k }
+}
+
+// True if the backgrounds only differ in where their active periods are.
+spec fn has_same_activity(a: Background, b: Background) -> Bool {
+  a.periods.size == b.periods.size and every at, period in a.periods {
+    b.periods[at].end - b.periods[at].start == period.end - period.start
+      and b.periods[at].activity == period.activity
+  }
+}
+
+// True if `moved` is as far into one of b's periods as `time` is into the same one of a's.
+spec fn is_moved_to_match(time: Int, a: Background, moved: Int, b: Background) -> Bool {
+  any at in 0..min(a.periods.size, b.periods.size) {
+    a.periods[at].start <= time <= a.periods[at].end
+      and moved - b.periods[at].start == time - a.periods[at].start
+  }
+}
+
+// Moving the active periods with their events changes nothing but each burst's start and end. That
+// covers any change to the idle time between them, and shifting everything.
+pub proof fn idle_time_never_matters(
+  times: [Int],
+  a: Background,
+  moved: [Int],
+  b: Background,
+  options: Options,
+) {
+  require has_same_activity(a, b), moved.size == times.size
+  require every at in 0..times.size { is_moved_to_match(times[at], a, moved[at], b) }
+
+  claim if in_times_against(times, a, options) returns before {
+    if in_times_against(moved, b, options) returns after {
+      after.order == before.order
+        and after.levels == before.levels
+        and after.bursts.size == before.bursts.size
+        and every at, burst in after.bursts {
+          identical(burst, Burst { ..before.bursts[at], start: burst.start, end: burst.end })
+        }
+    }
+  }
+
+  same_segments(a, b, a.periods.size)
+  prove a.timeline.segments == b.timeline.segments
+  prove identical(a.timeline, b.timeline)
+  prove if a.places_of(times) returns before {
+    if b.places_of(moved) returns after {
+      every at in 0..times.size {
+        after[at].segment == before[at].segment and after[at].tick == before[at].tick
+      }
+    }
+  }
+
+  prove if a.places_of(times) returns before {
+    if b.places_of(moved) returns after { after == before }
+  }
+}
+
+proof fn same_segments(a: Background, b: Background, count: Int) {
+  require has_same_activity(a, b), 0 <= count <= a.periods.size
+  decreases count
+
+  claim every at in 0..count { a.timeline.segments[at] == b.timeline.segments[at] }
+
+  if count > 0 { same_segments(a, b, count - 1) }
 }
