@@ -36,6 +36,7 @@ pub type Background {
   claim @timeline.segments.size == @periods.size
     and every at, period in @periods { is_segment_for(@timeline.segments[at], period) }
 
+  claim @timeline.total() == @periods.sum(period => period.activity)
   claim is_in_time_order(@periods)
 
 spec fn is_segment_for(segment: Segment, period: Period) -> Bool {
@@ -57,6 +58,16 @@ spec fn is_bad(periods: [Period], at: Int) -> Bool {
 
 pub spec fn Background.is_active_at(self, time: Int) -> Bool {
   any period in @periods { period.start <= time <= period.end }
+}
+
+// True if each tick has the same share of the events as it has of the activity.
+pub spec fn Background.is_matched_by(self, times: [Int]) -> Bool {
+  total = @periods.sum(period => period.activity)
+  every period in @periods {
+    every time in period.start..=period.end {
+      (period.end - period.start + 1) * times.count_of(time) * total == times.size * period.activity
+    }
+  }
 }
 
 // Checks the periods once, for any number of searches. Time that's in none has no activity.
@@ -86,6 +97,7 @@ pub fn Background.new(periods: [Period]) -> Background fails InvalidPeriod {
   var timeline = Timeline.new()
   for at, period in active {
     invariant timeline.segments.size == at
+    invariant timeline.total() == active[..at].sum(each => each.activity)
     invariant every done in 0..at { is_segment_for(timeline.segments[done], active[done]) }
     invariant if at > 0 {
       timeline.tick_count() <= active[at - 1].end + 1 - Int.min_value()

@@ -5,7 +5,7 @@ pub module
 
 must only panic explicitly
 
-part background
+part background, proofs/background
 
 import ./fit/activity
 import ./fit/floats { huge_from, to_float }
@@ -240,9 +240,13 @@ pub fn in_times_against(
     every burst in result.bursts { burst.level <= 2 * huge_from(options.scale) }
   }
 
+  // Events whose count in every tick is in proportion to its activity produce no bursts.
+  claim if succeeds and background.is_matched_by(times) { result.bursts.is_empty() }
+
   places = background.places_of(times)
   order = time_order(places.map(place => place.tick))
   sorted = order.map(at => places[at])
+  proof if background.is_matched_by(times) { proportion_is_kept(background, times, order, sorted) }
 
   // The stretches before the first event and after the last count toward the price.
   toll = toll_for(times.size + 1, options.price)

@@ -16,6 +16,17 @@ pub spec fn are_in_order(places: [Place], timeline: Timeline) -> Bool {
   }
 }
 
+// True if each tick has the same share of the events as it has of the activity.
+pub spec fn is_in_proportion(ticks: [u64], timeline: Timeline) -> Bool {
+  every segment in timeline.segments {
+    every tick in segment.first..=segment.last { has_its_share(tick, segment, ticks, timeline) }
+  }
+}
+
+pub spec fn has_its_share(tick: u64, segment: Segment, ticks: [u64], timeline: Timeline) -> Bool {
+  segment.size() * ticks.count_of(tick) * timeline.total() == ticks.size * segment.activity
+}
+
 // Returns the spans of the gaps between events at these places, which are in order.
 pub fn spans_against(places: [Place], timeline: Timeline, scale: F64, toll: Toll) -> List<Span> {
   require scale > 1.0, scale.is_finite()
@@ -23,6 +34,7 @@ pub fn spans_against(places: [Place], timeline: Timeline, scale: F64, toll: Toll
 
   claim is_outline(result, max(places.size - 1, 0), toll)
   claim every span in result { span.level <= 2 * huge_from(scale) }
+  claim if is_in_proportion(places.map(place => place.tick), timeline) { result.is_empty() }
 
   // A span never starts or ends partway through a tick.
   claim every span in result {
@@ -43,17 +55,25 @@ pub fn spans_against(places: [Place], timeline: Timeline, scale: F64, toll: Toll
   )
 }
 
-// True if each tick has the same share of the events as it has of the activity, exactly.
-//
 // A tick with no events ends the loop, so a long timeline doesn't make it longer.
 fn keeps_pace(ticks: [u64], timeline: Timeline) -> Bool {
   require not ticks.is_empty()
+  proved require ticks.is_sorted()
 
-  for segment in timeline.segments {
+  claim result == is_in_proportion(ticks, timeline)
+
+  for at, segment in timeline.segments {
+    invariant every done in timeline.segments[..at] {
+      every tick in done.first..=done.last { has_its_share(tick, done, ticks, timeline) }
+    }
+
     for tick in segment.first..=segment.last {
+      invariant every done in segment.first..tick { has_its_share(done, segment, ticks, timeline) }
+
       // If a product is too large for an i128, it's larger than the other side.
       scaled = (segment.size() * count_of(ticks, tick)).checked_mul(timeline.total())
       if scaled != i128(ticks.size) * segment.activity { return false }
+      prove has_its_share(tick, segment, ticks, timeline)
     }
   }
 
@@ -61,7 +81,14 @@ fn keeps_pace(ticks: [u64], timeline: Timeline) -> Bool {
 }
 
 fn count_of(ticks: [u64], tick: u64) -> Int {
-  ticks.partition_point(each => each <= tick) - ticks.partition_point(each => each < tick)
+  proved require ticks.is_sorted()
+
+  claim result == ticks.count_of(tick)
+
+  from = ticks.partition_point(each => each < tick)
+  to = ticks.partition_point(each => each <= tick)
+  proof count_is_run_size(ticks, tick, from, to)
+  to - from
 }
 
 // `crowd` is how many events share its tick.
