@@ -36,7 +36,7 @@ done
 cat > src/main.stet <<'END'
 must only panic explicitly
 
-import local/bursts { Batch, Options, Outline, Ranked }
+import local/bursts { Background, Batch, Options, Outline, Period, Ranked }
 
 data Topic { name: Text, year: Int }
 
@@ -66,6 +66,22 @@ fn of_times(times: [Int], options: Options) -> Outline {
   bursts.in_times(times, options)
 }
 
+fn of_times_against(times: [Int], background: Background, options: Options) -> Outline {
+  claim terminates
+  claim fails == any time in times { not background.is_active_at(time) }
+  claim if succeeds {
+    is_apart(result) and every burst in result.bursts {
+      every at in 0..times.size {
+        (burst.first <= at <= burst.last) == (burst.start <= times[result.order[at]] <= burst.end)
+      }
+    }
+  }
+
+  claim if succeeds and background.is_matched_by(times) { result.bursts.is_empty() }
+
+  bursts.in_times_against(times, background, options)
+}
+
 fn of_batches(batches: [Batch], options: Options) -> Outline {
   claim terminates
   claim fails == any batch in batches { batch.matching < 0 or batch.matching > batch.total }
@@ -89,15 +105,19 @@ fn print_items(outline: Outline) {
 fn main() {
   frost = of_times([0, 100, 101, 102, 103, 104, 200], Options {})
   flood = of_batches([0, 0, 50].map(matching => Batch { matching, total: 100 }), Options {})
+  watched = Background.new([Period { start: 0, end: 999, activity: 1 }])
+  thaw = of_times_against([500, 501, 502, 503], watched, Options {})
+  print_items(thaw)
   print_items(frost)
   print_items(flood)
   ranking = ranked(Map.of_pairs([
     (Topic { name: "frost", year: 2026 }, frost),
     (Topic { name: "flood", year: 2026 }, flood),
+    (Topic { name: "thaw", year: 2026 }, thaw),
   ]))
 
   Console.print(ranking.map(entry => entry.key.name).join(" "))
 }
 END
 stet release
-test "$(out/main | tail -n 1)" = "flood frost"
+test "$(out/main | tail -n 1)" = "flood frost thaw"

@@ -1,5 +1,5 @@
 // The examples in README.md.
-import bursts { Batch, Outline, in_batches, in_times, rank }
+import bursts { Background, Batch, Outline, Period, in_batches, in_times, in_times_against, rank }
 
 test "the outline of event times" {
   times = [0, 100, 200, 300, 310, 320, 330, 331, 332, 333, 334, 335, 336, 346, 356, 366, 500, 600]
@@ -18,4 +18,21 @@ test "the ranking of three words" {
   expect rank(outlines)
       .map(entry => "{entry.key} {entry.burst.start} {entry.burst.strength.to_fixed(1)}")
     == ["flood 2 18.4", "frost 0 3.6"]
+}
+
+test "the ranking of three words against all the mail" {
+  mail = Background.new([
+    Period { start: 540, end: 1019, activity: 900 },
+    Period { start: 1020, end: 1979, activity: 40 },
+    Period { start: 1980, end: 2459, activity: 900 },
+  ])
+
+  var outlines = Map<Text, Outline>()
+  outlines["meeting"] = in_times_against([600, 720, 840, 960, 2040, 2160, 2280, 2400], mail)
+  outlines["outage"] = in_times_against([700, 1200, 1320, 1440, 1560, 1680, 2300], mail)
+  outlines["launch"] = in_times_against([2000, 2010, 2020, 2030, 2040, 2050], mail)
+
+  expect rank(outlines).map(entry => {
+    "{entry.key} {entry.burst.start} {entry.burst.end} {entry.burst.strength.to_fixed(1)}"
+  }) == ["launch 2000 2050 3.1", "outage 1200 1680 2.7"]
 }
