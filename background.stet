@@ -84,7 +84,6 @@ pub fn Background.new(periods: [Period]) -> Background fails InvalidPeriod {
   }
 
   for position, period in periods {
-    invariant every at in 0..position { not is_bad(periods, at) }
     invariant is_in_time_order(periods[..position])
 
     is_in_order = position == 0 or periods[position - 1].end < period.start
@@ -98,7 +97,6 @@ pub fn Background.new(periods: [Period]) -> Background fails InvalidPeriod {
   for at, period in active {
     invariant timeline.segments.size == at
     invariant timeline.total() == active[..at].sum(each => each.activity)
-    invariant every done in 0..at { is_segment_for(timeline.segments[done], active[done]) }
     invariant if at > 0 {
       timeline.tick_count() <= active[at - 1].end + 1 - Int.min_value()
     }

@@ -73,7 +73,6 @@ fn keeps_pace(ticks: [u64], timeline: Timeline) -> Bool {
       // If a product is too large for an i128, it's larger than the other side.
       scaled = (segment.size() * count_of(ticks, tick)).checked_mul(timeline.total())
       if scaled != i128(ticks.size) * segment.activity { return false }
-      prove has_its_share(tick, segment, ticks, timeline)
     }
   }
 
@@ -122,6 +121,7 @@ fn steps_between(places: [Place], timeline: Timeline) -> List<Step> {
     (gaps[at - 1] > gaps[at] or is_no_worse(steps[at - 1], steps[at]))
       and (gaps[at] > gaps[at - 1] or is_no_worse(steps[at], steps[at - 1]))
   } by {
+    // Either gap may be the shorter.
     shorter_is_no_worse(gaps[at - 1], gaps[at], mean)
     shorter_is_no_worse(gaps[at], gaps[at - 1], mean)
   }

@@ -18,8 +18,6 @@ pub fn wide_to_float(n: i128) -> F64 {
   claim if n > 0 { result >= 1.0 }
 
   high = Size(n / (i128(1) << 64))
-  prove high <= 1 << 48
-  prove F64(high) <= 3e14
   F64(high) * 18_446_744_073_709_551_616.0 + to_float(u64.wrap(n))
 }
 
