@@ -1,11 +1,11 @@
 # Notes
 
 ## Open questions about the spec
-None.
+- **What if one burst ends and another starts in the same unit?** Rounding both, as the ticket on units says, would make bursts at one level overlap, which SPEC.md rules out. So that end and that start stay at their events' exact times, and aren't on a unit's edge. If whole units matter more than rule 2, the owner has to say so.
 
 ## Rules that must always hold
-1. Every burst lies wholly inside one at the level below, with or without a background.
-2. Bursts at one level never overlap, with or without a background.
+1. Every burst lies wholly inside one at the level below, with or without a background, and in any unit.
+2. Bursts at one level never overlap, with or without a background, and in any unit.
 3. Evenly spaced events produce no bursts. Against a background, that's judged in activity: all the gaps are equal, and neither end stretch is longer than a gap. It then holds at any price, for scales from 1.01 up.
 4. Shifting all times by the same whole number changes no burst's membership. Shifting a background with them changes no level or strength either.
 5. Simultaneous events never crash or hang a search, and a burst has all of them or none, with or without a background.
@@ -18,6 +18,9 @@ None.
 12. A program that imports the package can be proved and released.
 13. Time with no activity never matters. Lengthening or shortening it, with later periods and events moved to match, changes no burst's members, level or strength.
 14. Events whose count in every tick is in proportion to that tick's activity count as evenly spaced, and produce no bursts.
+15. The unit never changes which bursts there are, their members, levels or strengths, or their order in an outline or a ranking.
+16. All of a burst's events lie from its start to its end.
+17. With a unit of 1, which is the default, a burst runs from its first event to its last, and no time is spent on rounding.
 
 ## Other rules
 - A gap or batch that fits two levels equally well gets the lower one.
@@ -34,3 +37,6 @@ None.
 - Against a background, a gap's length is the activity between its events. For m events, the mean gap is all the activity over m + 1, and stepping up costs the price times ln(m + 1). The stretches before the first event and after the last are never in a burst, and have no level.
 - Against a background, two events can be a burst, and fewer can't. A burst may reach across time with no activity.
 - A key's search doesn't get much slower as the background gets longer.
+- A unit is a whole number of ticks, from 1 up, and units are counted from time 0 in both directions. Batches ignore it.
+- A burst starts at the first tick of its first event's unit, and ends at the last tick of its last event's, or at the least or greatest time that fits in 64 bits. The added time needs no activity, and an event in it doesn't join the burst.
+- A burst's end isn't moved if a later burst, at any level, starts in the same unit. Nor is its start, if an earlier one ends in the same unit.
