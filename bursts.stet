@@ -14,9 +14,11 @@ import ./fit/nesting
 import ./fit/runs { Step, Toll }
 import ./fit/shares
 import ./fit/timeline { Place, Segment, Timeline }
+import ./fit/units
 
 pub type Scale = F64 where it > 1.0 and it.is_finite()
 pub type Price = F64 where it >= 0.0 and it.is_finite()
+pub type Unit = units.Unit
 
 pub data Options {
   // Each level is this many times as intense as the one below. It's Kleinberg's s. Halving its
@@ -26,6 +28,10 @@ pub data Options {
   // Stepping up a level costs this times ln(n), for n gaps or batches. It's Kleinberg's gamma.
   // Raise it to get fewer bursts.
   price: Price = 1.0,
+
+  // Bursts of events start and end on whole units of this many ticks, counted from time 0. It
+  // doesn't change which bursts are found, and batches ignore it.
+  unit: Unit = 1,
 }
 
 // Of the `total` items that arrived together, `matching` were of the kind that's being tracked.
@@ -48,7 +54,8 @@ pub data Burst {
   // The position in `Outline.bursts` of the burst around this one, or none at level 1.
   parent: Size?,
 
-  // The times of its first and last events, or the positions of its first and last batches.
+  // The times of its first and last events, or the positions of its first and last batches. Times
+  // are rounded outward to `Options.unit`, except where that would reach another burst.
   start: Int,
   end: Int,
 
@@ -177,8 +184,8 @@ spec fn is_evenly_spaced(times: [Int], order: [Size]) -> Bool {
 
 // Finds the bursts among events that happened at these times, which may be in any order.
 //
-// Give the times in the unit that their clock resolves. Events that have the same time are taken to
-// be spread evenly across that one unit.
+// Give the times in the ticks that their clock resolves. Events that have the same time are taken
+// to be spread evenly across that one tick.
 pub fn in_times(times: [Int], options: Options = Options {}) -> Outline {
   claim is_time_order(result.order, times)
   claim every burst in result.bursts { has_its_events(burst, result.order, times) }
@@ -201,7 +208,7 @@ pub fn in_times(times: [Int], options: Options = Options {}) -> Outline {
   sorted = order.map(at => offsets[at])
   gap_count = max(times.size - 1, 0)
   spans = gaps.spans_between(sorted, options.scale, toll_for(gap_count, options.price))
-  outline_of_events(times, order, spans)
+  outline_of_events(times, order, spans).in_units(options.unit)
 }
 
 // Finds the bursts among events that happened at these times, which may be in any order. A gap's
@@ -251,7 +258,7 @@ pub fn in_times_against(
   // The stretches before the first event and after the last count toward the price.
   toll = toll_for(times.size + 1, options.price)
   spans = activity.spans_against(sorted, background.timeline, options.scale, toll)
-  outline_of_events(times, order, spans)
+  outline_of_events(times, order, spans).in_units(options.unit)
 }
 
 // `order` puts the times in order, and the spans are of the gaps between them.
@@ -289,6 +296,24 @@ fn outline_of_events(times: [Int], take order: List<Size>, spans: [nesting.Span]
 
   // allow(slow-guard): it's one more pass over the bursts
   Outline { bursts, levels: nesting.levels_of(spans, max(times.size - 1, 0)), order }
+}
+
+// Rounds each burst's start and end outward to whole units. If one burst ends and another starts in
+// the same unit, that end and that start stay where they are, or else the two would overlap.
+fn Outline.in_units(take self, unit: Unit) -> Outline {
+  if unit == 1 { return self }
+
+  // An outline lists its bursts by their starts.
+  starts = @bursts.map(burst => burst.start)
+  ends = @bursts.map(burst => burst.end).sorted()
+  bursts = @bursts.map(burst => Burst {
+    ..burst,
+    start: units.rounded_start(burst.start, ends, unit),
+    end: units.rounded_end(burst.end, starts, unit),
+  })
+
+  // allow(slow-guard): it's one more pass over the bursts
+  Outline { ..self, bursts }
 }
 
 // An empty batch counts as having any share.

@@ -15,3 +15,21 @@ pub fn last_tick(time: Int, unit: Unit) -> Int {
 
   time.saturating_add(unit - 1 - time.floor_mod(unit))
 }
+
+// Moves a burst's start back to its unit's first tick, unless that would reach one of `ends`.
+pub fn rounded_start(start: Int, ends: [Int], unit: Unit) -> Int {
+  proved require ends.is_sorted()
+
+  first = first_tick(start, unit)
+  nearest = ends.get(ends.partition_point(end => end < start) - 1) else return first
+  if nearest < first { first } else { start }
+}
+
+// Moves a burst's end on to its unit's last tick, unless that would reach one of `starts`.
+pub fn rounded_end(end: Int, starts: [Int], unit: Unit) -> Int {
+  proved require starts.is_sorted()
+
+  last = last_tick(end, unit)
+  nearest = starts.get(starts.partition_point(start => start <= end)) else return last
+  if nearest > last { last } else { end }
+}
