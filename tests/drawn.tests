@@ -1,6 +1,6 @@
 // Random backgrounds, with events in them, for the tests that need many.
 
-import bursts { Options, Period }
+import bursts { Options, Period, Unit }
 import random
 
 pub data Stream { periods: List<Period>, times: List<Int> }
@@ -33,4 +33,10 @@ pub fn up_to(edit rng: random.Rng, bits: Int) -> Int { 1 + rng.below(1 << rng.be
 
 pub fn random_options(edit rng: random.Rng) -> Options {
   Options { scale: 1.3 + 5.0 * rng.float().powi(3), price: 2.0 * rng.float() }
+}
+
+// Returns a unit that's mostly on the scale of a stream of that many bits, and sometimes huge.
+pub fn random_unit(edit rng: random.Rng, bits: Int) -> Unit {
+  size = up_to(edit rng, bits + 2)
+  if rng.below(10) == 0 { Int.max_value() - size + 1 } else { size }
 }

@@ -3,10 +3,10 @@
 
 import big { Integer }
 import bursts {
-  Background, Batch, Options, Outline, Period, in_batches, in_times, in_times_against,
+  Background, Batch, Burst, Options, Outline, Period, in_batches, in_times, in_times_against,
 }
 import random
-import ./drawn { Stream, random_options, random_stream }
+import ./drawn { Stream, random_options, random_stream, random_unit }
 
 // `fits[step][level]` is the negative log-likelihood of a gap or batch at a level.
 // `n` is the number in the price.
@@ -280,4 +280,47 @@ test "so do they if a short gap comes after more activity than 64 bits hold" {
 
   // That's higher than any level that times can reach without a background.
   expect in_times_against(times, Background.new(periods)).levels.max() == 131
+}
+
+// Returns the first tick of the unit that a time is in, even if that doesn't fit in an Int.
+fn unit_start(time: Int, unit: Int) -> i128 {
+  toward_zero = i128(time / unit) * unit
+  if toward_zero > time { toward_zero - unit } else { toward_zero }
+}
+
+// `exact` are the bursts for a unit of 1.
+fn in_whole_units(exact: [Burst], unit: Int) -> List<Burst> {
+  exact.map(burst => {
+    opening = unit_start(burst.start, unit)
+    closing = unit_start(burst.end, unit)
+    meets_earlier =
+      exact.any(other => other.last < burst.first and unit_start(other.end, unit) == opening)
+    meets_later =
+      exact.any(other => other.first > burst.last and unit_start(other.start, unit) == closing)
+
+    Burst {
+      ..burst,
+      start: if meets_earlier { burst.start } else { Int(max(opening, Int.min_value())) },
+      end: if meets_later { burst.end } else { Int(min(closing + unit - 1, Int.max_value())) },
+    }
+  })
+}
+
+test "a unit rounds the starts and ends, and changes nothing else" (seed: u16) {
+  var rng = random.new(seed)
+  bits = each(4, 12, 59)
+  stream = random_stream(edit rng, bits)
+  background = Background.new(stream.periods)
+  options = random_options(edit rng)
+  in_units = Options { ..options, unit: random_unit(edit rng, bits) }
+  for (exact, rounded) in [
+    (in_times(stream.times, options), in_times(stream.times, in_units)),
+    (
+      in_times_against(stream.times, background, options),
+      in_times_against(stream.times, background, in_units),
+    ),
+  ] {
+    expect rounded.order == exact.order and rounded.levels == exact.levels
+    expect rounded.bursts == in_whole_units(exact.bursts, in_units.unit)
+  }
 }

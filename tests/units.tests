@@ -1,6 +1,8 @@
 import bursts {
   Background, Batch, Options, Outline, Period, Unit, in_batches, in_times, in_times_against, rank,
 }
+import random
+import ./drawn { random_stream, random_unit }
 
 const peak = [
   0, 100, 200, 300, 310, 320, 330, 331, 332, 333, 334, 335, 336, 346, 356, 366, 500, 600,
@@ -123,4 +125,38 @@ test "a burst stays inside one whose start or end isn't rounded" {
     == [(1, 300, 366), (2, 330, 336), (1, 900, 966), (2, 930, 936)]
   expect periods(in_times(times, Options { scale: 8.0, unit: 1000 }))
     == [(1, 0, 366), (2, 0, 336), (1, 900, 999), (2, 930, 999)]
+}
+
+test "in any unit, bursts cover their events, nest, and don't overlap at one level" (seed: u16) {
+  var rng = random.new(seed)
+  bits = each(4, 12, 59)
+  stream = random_stream(edit rng, bits)
+  options = Options { price: each(0.0, 0.5), unit: random_unit(edit rng, bits) }
+  against = in_times_against(stream.times, Background.new(stream.periods), options)
+  for outline in [in_times(stream.times, options), against] {
+    found = outline.bursts
+    for at, burst in found {
+      expect outline.items(burst).all(item => burst.start <= stream.times[item] <= burst.end)
+      expect found[..at].all(other => other.level != burst.level or other.end < burst.start)
+      if burst.parent is some(parent) {
+        expect found[parent].start <= burst.start and burst.end <= found[parent].end
+      }
+    }
+  }
+}
+
+test "a ranking keeps its order in any unit, even for ties" (seed: u16) {
+  var rng = random.new(seed), exact = Map<Int, Outline>(), rounded = Map<Int, Outline>()
+  options = Options { unit: random_unit(edit rng, bits: 12) }
+  for key in 0..6 {
+    // Shifted copies of a stream have equal strengths.
+    shift = rng.below(5000)
+    times = peak[rng.below(2)..].map(time => time + shift)
+    exact[key] = in_times(times)
+    rounded[key] = in_times(times, options)
+  }
+
+  level = each(1, 3)
+  expect rank(rounded, level).map(entry => (entry.key, entry.burst.first, entry.burst.strength))
+    == rank(exact, level).map(entry => (entry.key, entry.burst.first, entry.burst.strength))
 }
