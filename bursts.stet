@@ -5,7 +5,7 @@ pub module
 
 must only panic explicitly
 
-part background, proofs/background
+part background, proofs/background, proofs/units
 
 import ./fit/activity
 import ./fit/floats { huge_from, to_float }
@@ -165,15 +165,20 @@ spec fn is_time_order(order: [Size], times: [Int]) -> Bool {
     }
 }
 
-// True if the burst starts and ends with its own events, and has every event from its start to its
-// end. So it doesn't split simultaneous events.
-spec fn has_its_events(burst: Burst, order: [Size], times: [Int]) -> Bool {
+// True if the burst has every event from the time of its first to that of its last, so it doesn't
+// split simultaneous events, and they all lie from its start to its end. With a unit of 1, it
+// starts and ends with them.
+spec fn has_its_events(burst: Burst, order: [Size], times: [Int], unit: Unit) -> Bool {
   burst.first <= burst.last < order.size
     and every at in order { at < times.size }
-    and burst.start == times[order[burst.first]]
-    and burst.end == times[order[burst.last]]
+    and burst.start <= times[order[burst.first]]
+    and burst.end >= times[order[burst.last]]
+    and if unit == 1 {
+      burst.start == times[order[burst.first]] and burst.end == times[order[burst.last]]
+    }
     and every at in 0..order.size {
-      (burst.first <= at <= burst.last) == (burst.start <= times[order[at]] <= burst.end)
+      (burst.first <= at <= burst.last)
+        == (times[order[burst.first]] <= times[order[at]] <= times[order[burst.last]])
     }
 }
 
@@ -188,7 +193,7 @@ spec fn is_evenly_spaced(times: [Int], order: [Size]) -> Bool {
 // to be spread evenly across that one tick.
 pub fn in_times(times: [Int], options: Options = Options {}) -> Outline {
   claim is_time_order(result.order, times)
-  claim every burst in result.bursts { has_its_events(burst, result.order, times) }
+  claim every burst in result.bursts { has_its_events(burst, result.order, times, options.unit) }
   claim result.levels.size == max(times.size - 1, 0)
 
   // A clump that can't pay the price of stepping up isn't a burst.
@@ -230,7 +235,7 @@ pub fn in_times_against(
 
   claim if succeeds {
     is_time_order(result.order, times)
-      and every burst in result.bursts { has_its_events(burst, result.order, times) }
+      and every burst in result.bursts { has_its_events(burst, result.order, times, options.unit) }
       and result.levels.size == max(times.size - 1, 0)
   }
 
@@ -271,7 +276,7 @@ fn outline_of_events(times: [Int], take order: List<Size>, spans: [nesting.Span]
   }
 
   claim result.order == old order and result.levels.size == max(times.size - 1, 0)
-  claim every burst in result.bursts { has_its_events(burst, result.order, times) }
+  claim every burst in result.bursts { has_its_events(burst, result.order, times, unit: 1) }
   claim result.bursts.size == spans.size and every at, burst in result.bursts {
     burst.level == spans[at].level and burst.strength == spans[at].strength
   }
@@ -298,9 +303,39 @@ fn outline_of_events(times: [Int], take order: List<Size>, spans: [nesting.Span]
   Outline { bursts, levels: nesting.levels_of(spans, max(times.size - 1, 0)), order }
 }
 
+// What a burst's start and end become in whole units, if it's one of `bursts`.
+spec fn start_in_units(burst: Burst, bursts: [Burst], unit: Unit) -> Int {
+  opening = units.opening(burst.start, unit)
+  if any other in bursts { opening <= other.end < burst.start } { burst.start } else { opening }
+}
+
+spec fn end_in_units(burst: Burst, bursts: [Burst], unit: Unit) -> Int {
+  closing = units.closing(burst.end, unit)
+  if any other in bursts { burst.end < other.start <= closing } { burst.end } else { closing }
+}
+
+// True if the outlines only differ in that the bursts of `rounded` start and end in whole units.
+internal spec fn is_in_units(rounded: Outline, exact: Outline, unit: Unit) -> Bool {
+  rounded.order == exact.order
+    and rounded.levels == exact.levels
+    and rounded.bursts.size == exact.bursts.size
+    and every at, burst in rounded.bursts {
+      identical(burst, Burst { ..exact.bursts[at], start: burst.start, end: burst.end })
+        and burst.start == start_in_units(exact.bursts[at], exact.bursts, unit)
+        and burst.end == end_in_units(exact.bursts[at], exact.bursts, unit)
+    }
+}
+
 // Rounds each burst's start and end outward to whole units. If one burst ends and another starts in
 // the same unit, that end and that start stay where they are, or else the two would overlap.
 fn Outline.in_units(take self, unit: Unit) -> Outline {
+  claim is_in_units(result, old self, unit)
+  claim every at, burst in (old self).bursts {
+    result.bursts[at].start <= burst.start and burst.end <= result.bursts[at].end
+  }
+
+  claim if unit == 1 { identical(result, old self) }
+
   if unit == 1 { return self }
 
   // An outline lists its bursts by their starts.
@@ -311,6 +346,28 @@ fn Outline.in_units(take self, unit: Unit) -> Outline {
     start: units.rounded_start(burst.start, ends, unit),
     end: units.rounded_end(burst.end, starts, unit),
   })
+
+  prove is_permutation(ends, @bursts.map(burst => burst.end))
+  prove every burst in @bursts { starts.has(burst.start) and ends.has(burst.end) }
+  prove every end in ends {
+    any burst in @bursts { burst.end == end }
+  }
+
+  prove every start in starts {
+    any burst in @bursts { burst.start == start }
+  }
+
+  prove every at, burst in @bursts { starts[at] == burst.start }
+  prove every at, burst in @bursts { bursts[at].start == start_in_units(burst, @bursts, unit) }
+  prove every at, burst in @bursts { bursts[at].end == end_in_units(burst, @bursts, unit) }
+  prove every i, a in @bursts {
+    every j, b in @bursts {
+      (if is_inside(b, a) { is_inside(bursts[j], bursts[i]) })
+        and (if is_before(a, b) { is_before(bursts[i], bursts[j]) })
+    }
+  } by {
+    rounding_keeps_order(a, b, @bursts, unit)
+  }
 
   // allow(slow-guard): it's one more pass over the bursts
   Outline { ..self, bursts }

@@ -1,14 +1,18 @@
 // Laws about the package's calls. This file has no "pub module" line, so users can't import it.
-import ./bursts { Background, Burst, Options, in_times, in_times_against, offsets_from_earliest }
+import ./bursts {
+  Background, Burst, Options, in_times, in_times_against, is_in_units, offsets_from_earliest,
+}
 import ./fit/floats { halvings, huge_from }
 
-spec fn is_shifted(after: Burst, before: Burst, shift: Int) -> Bool {
-  after.start == before.start + shift
-    and after.end == before.end + shift
-    and identical(after, Burst { ..before, start: after.start, end: after.end })
+spec fn is_shifted(after: Burst, before: Burst, shift: Int, unit: Int) -> Bool {
+  identical(after, Burst { ..before, start: after.start, end: after.end })
+    and if unit == 1 {
+      after.start == before.start + shift and after.end == before.end + shift
+    }
 }
 
-// Shifting all the times moves each burst's start and end, and changes nothing else.
+// Shifting all the times changes nothing but each burst's start and end. With a unit of 1, those
+// move by the same amount.
 pub proof fn shifting_keeps_the_bursts(times: [Int], shifted: [Int], shift: Int, options: Options) {
   require shifted.size == times.size
   require every at in 0..times.size { shifted[at] == times[at] + shift }
@@ -19,7 +23,7 @@ pub proof fn shifting_keeps_the_bursts(times: [Int], shifted: [Int], shift: Int,
         and after.levels == before.levels
         and after.bursts.size == before.bursts.size
         and every at in 0..before.bursts.size {
-          is_shifted(after.bursts[at], before.bursts[at], shift)
+          is_shifted(after.bursts[at], before.bursts[at], shift, options.unit)
         }
     }
   }
@@ -30,9 +34,10 @@ pub proof fn shifting_keeps_the_bursts(times: [Int], shifted: [Int], shift: Int,
 
   prove offsets_from_earliest(shifted) == offsets_from_earliest(times)
 
-  // This step makes the proof quicker.
-  prove if in_times(times, options) returns before {
-    if in_times(shifted, options) returns after {
+  // It holds with a unit of 1, and any other unit only rounds that answer.
+  spec exact = Options { ..options, unit: 1 }
+  prove if in_times(times, exact) returns before {
+    if in_times(shifted, exact) returns after {
       after.order == before.order
         and after.bursts.size == before.bursts.size
         and every at in 0..before.bursts.size {
@@ -42,6 +47,24 @@ pub proof fn shifting_keeps_the_bursts(times: [Int], shifted: [Int], shift: Int,
             end: after.bursts[at].end,
           })
         }
+    }
+  }
+
+  a_unit_only_rounds(times, options)
+  a_unit_only_rounds(shifted, options)
+}
+
+// A unit rounds each burst's start and end, and changes nothing else.
+pub proof fn a_unit_only_rounds(times: [Int], options: Options) {
+  claim if in_times(times, Options { ..options, unit: 1 }) returns exact {
+    if in_times(times, options) returns rounded { is_in_units(rounded, exact, options.unit) }
+  }
+}
+
+pub proof fn a_unit_only_rounds_against(times: [Int], background: Background, options: Options) {
+  claim if in_times_against(times, background, Options { ..options, unit: 1 }) returns exact {
+    if in_times_against(times, background, options) returns rounded {
+      is_in_units(rounded, exact, options.unit)
     }
   }
 }
@@ -109,6 +132,22 @@ pub proof fn idle_time_never_matters(
   prove if a.places_of(times) returns before {
     if b.places_of(moved) returns after { after == before }
   }
+
+  // It holds with a unit of 1, and any other unit only rounds that answer.
+  spec exact = Options { ..options, unit: 1 }
+  prove if in_times_against(times, a, exact) returns before {
+    if in_times_against(moved, b, exact) returns after {
+      after.order == before.order
+        and after.levels == before.levels
+        and after.bursts.size == before.bursts.size
+        and every at, burst in after.bursts {
+          identical(burst, Burst { ..before.bursts[at], start: burst.start, end: burst.end })
+        }
+    }
+  }
+
+  a_unit_only_rounds_against(times, a, options)
+  a_unit_only_rounds_against(moved, b, options)
 }
 
 proof fn same_segments(a: Background, b: Background, count: Int) {

@@ -36,7 +36,7 @@ done
 cat > src/main.stet <<'END'
 must only panic explicitly
 
-import local/bursts { Background, Batch, Options, Outline, Period, Ranked }
+import local/bursts { Background, Batch, Burst, Options, Outline, Period, Ranked, Unit }
 
 data Topic { name: Text, year: Int }
 
@@ -46,12 +46,18 @@ spec fn is_apart(outline: Outline) -> Bool {
   }
 }
 
+// A burst's events lie from its start to its end. With a unit of 1, no others do.
+spec fn is_placed(burst: Burst, at: Int, time: Int, unit: Unit) -> Bool {
+  is_within = burst.start <= time <= burst.end
+  if burst.first <= at <= burst.last { is_within } else { unit > 1 or not is_within }
+}
+
 fn of_times(times: [Int], options: Options) -> Outline {
   claim terminates
   claim is_apart(result)
   claim every burst in result.bursts {
     every at in 0..times.size {
-      (burst.first <= at <= burst.last) == (burst.start <= times[result.order[at]] <= burst.end)
+      is_placed(burst, at, times[result.order[at]], options.unit)
     }
   }
 
@@ -72,7 +78,7 @@ fn of_times_against(times: [Int], background: Background, options: Options) -> O
   claim if succeeds {
     is_apart(result) and every burst in result.bursts {
       every at in 0..times.size {
-        (burst.first <= at <= burst.last) == (burst.start <= times[result.order[at]] <= burst.end)
+        is_placed(burst, at, times[result.order[at]], options.unit)
       }
     }
   }
@@ -106,7 +112,8 @@ fn main() {
   frost = of_times([0, 100, 101, 102, 103, 104, 200], Options {})
   flood = of_batches([0, 0, 50].map(matching => Batch { matching, total: 100 }), Options {})
   watched = Background.new([Period { start: 0, end: 999, activity: 1 }])
-  thaw = of_times_against([500, 501, 502, 503], watched, Options {})
+  minute = Unit.of(60) else panic("it's at least 1")
+  thaw = of_times_against([500, 501, 502, 503], watched, Options { unit: minute })
   print_items(thaw)
   print_items(frost)
   print_items(flood)
