@@ -15,14 +15,6 @@ pub spec fn closing(time: Int, unit: Unit) -> Int {
   min((time.floor_div(unit) + 1) * unit - 1, Int.max_value())
 }
 
-// Two times are in the same unit, or else one's unit is wholly before the other's.
-pub proof fn same_or_apart(a: Int, b: Int, unit: Unit) {
-  require Int.min_value() <= a <= b <= Int.max_value()
-
-  claim closing(a, unit) < opening(b, unit)
-    or (opening(a, unit) == opening(b, unit) and closing(a, unit) == closing(b, unit))
-}
-
 // Returns the first tick of the unit that `time` is in, or else the least time that fits.
 pub fn first_tick(time: Int, unit: Unit) -> Int {
   claim result == opening(time, unit)

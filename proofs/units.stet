@@ -18,8 +18,4 @@ proof fn rounding_keeps_order(a: Burst, b: Burst, bursts: [Burst], unit: Unit) {
   claim if a.end < b.start {
     end_in_units(a, bursts, unit) < start_in_units(b, bursts, unit)
   }
-
-  if a.start <= b.start { units.same_or_apart(a.start, b.start, unit) }
-  if b.end <= a.end { units.same_or_apart(b.end, a.end, unit) }
-  if a.end < b.start { units.same_or_apart(a.end, b.start, unit) }
 }
