@@ -71,6 +71,29 @@ launch from 2000 to 2050: 3.1
 outage from 1200 to 1680: 2.7
 ```
 
+To get whole days from times in seconds, keep the times as they are, and give a `unit` of 86400. Passing the times as days would change which bursts are found, and a unit never does.
+
+```stet
+import local/bursts { Options }
+
+const day = 86_400
+
+fn main() {
+  hours = [5, 130, 250, 260, 270, 275, 280, 290, 300, 450, 600]
+  outline = bursts.in_times(hours.map(hour => hour * 3600), Options { unit: day })
+  for burst in outline.bursts {
+    days = "days {burst.start.floor_div(day)} to {burst.end.floor_div(day)}"
+    Console.print("level {burst.level}, {burst.start} to {burst.end}: {days}")
+  }
+}
+```
+```text
+level 1, 864000 to 1123199: days 10 to 12
+level 2, 864000 to 1123199: days 10 to 12
+```
+
+**If one burst ends and another starts in the same unit, that end and that start aren't rounded,** since the two would then overlap. They stay at their events' exact times. Dividing by the unit, as above, still gives the right days, and both bursts then name that day.
+
 demo/main.stet is a longer example.
 
 | Call | What it does |
@@ -90,36 +113,38 @@ A burst's strength is Kleinberg's weight: the natural logarithm of how much like
 |-|-|-|
 | `scale` | 2 | Each level is this many times as intense as the one below. It has to be above 1. Halving its distance from 1 about doubles the levels, and so the time and the number of bursts. Only memory limits those. It also about halves what each level gains, so a small scale finds nothing unless there are many items or the price is low. |
 | `price` | 1 | Stepping up a level costs this times ln(n), for n gaps or batches. Against a background, n is one more than the number of events. Without one, of streams of 100 to 500 uniformly random times, 7 to 10 in a hundred have a weak burst at a price of 1, and about 3 in a thousand at 1.5. |
+| `unit` | 1 | A whole number of ticks, from 1 up. A burst starts at the first tick of its first event's unit, and ends at the last tick of its last event's, as far as those fit in 64 bits. An event in the added time doesn't join the burst, and that time needn't have any activity. Units are counted from time 0 in both directions, so days of Unix time are in UTC. Batches ignore it. |
 
-Pass them as `bursts.Options { price: 1.5 }`. Check a number from outside with `bursts.Scale.of(x)` or `bursts.Price.of(x)`, which return none if it's out of range. Give a scale from outside a floor of your own too, such as 1.01. At 1.000001 and a price of 0, three events can make four million bursts.
+Pass them as `bursts.Options { price: 1.5 }`. Check a number from outside with `bursts.Scale.of(x)`, `bursts.Price.of(x)` or `bursts.Unit.of(x)`, which return none if it's out of range. Give a scale from outside a floor of your own too, such as 1.01. At 1.000001 and a price of 0, three events can make four million bursts.
 
 ## Good to know
-- **Give times in the unit that your clock resolves.** Events with the same time are taken to be spread evenly across that one unit. If whole days are passed as seconds, each day's events look like a crowd in one second. A first or last unit that was only partly watched looks quiet, which can make those between a burst, unless a background gives it less activity.
+- **Give times in the ticks that your clock resolves.** Events with the same time are taken to be spread evenly across that one tick. If whole days are passed as seconds, each day's events look like a crowd in one second. A first or last tick that was only partly watched looks quiet, which can make those between a burst, unless a background gives it less activity.
 - **Without a background, a stream is measured against itself,** from its first event to its last. A word that's used steadily for one hour, and never again, has no burst in its times. For keys that come and go, use a background or batches. A single period is enough to say what was watched.
-- **Against a background, the stretches before the first event and after the last count too.** For m events, level 0's mean gap is all the activity over m + 1. Those two stretches are never in a burst, and have no entry in `levels`. So events that are even only by the clock, or only for a while, can be a burst. A burst starts and ends at its events' real times, and may reach across time with no activity.
+- **Against a background, the stretches before the first event and after the last count too.** For m events, level 0's mean gap is all the activity over m + 1. Those two stretches are never in a burst, and have no entry in `levels`. So events that are even only by the clock, or only for a while, can be a burst. A burst's start and end come from its events' real times, and it may reach across time with no activity.
 - **No level's share of a batch is over 100%.** A key whose overall share times the scale is over 100% has no bursts, whatever its batches are, and one that's close to that only has them where nearly everything matches. If about half of all the items match, or more, use a scale below 2.
 - **Size.** Two million shuffled times take about 0.2 s and 110 MB. Apart from the sort, time grows with the number of items times the levels that they reach. Against a background, each event also takes one binary search of the periods. 20,000 keys of 100 events take about 0.15 s against 1,440 periods, and 0.6 s against 525,600.
 
 ## What's proved
-What's said of bursts and outlines holds with or without a background, unless it says which.
+What's said of bursts and outlines holds with or without a background, and in any unit, unless it says which.
 
 - Every burst above level 1 lies wholly inside its parent, which is one level below. That holds of both its items and its times.
 - Two bursts at one level never share an event, a batch or an instant: one ends before the other starts. Bursts are listed in outline order.
-- A burst has exactly the events from its start to its end, and so all the events at one time or none of them.
+- A burst has exactly the events from the time of its first to that of its last, and so all the events at one time or none of them. They all lie from its start to its end.
+- A unit changes nothing in an outline but its bursts' starts and ends. Each moves to the edge of its unit, or as far as fits in 64 bits. But an end stays put if a later burst starts in the same unit, and so does that start.
 - `levels` and `bursts` agree. Each gap or batch has the level of the highest burst that it's in, or else 0, and those on either side of a burst are at a lower level than it is.
 - A burst's strength is a finite number above 0, and is more than the price of stepping up. The search checks the last of those for each burst, and leaves out one that only breaks even.
 - Without a background, evenly spaced events produce no bursts, with any options. That includes events that are all simultaneous.
 - Against a background, events whose count in every tick is in proportion to that tick's activity produce no bursts, with any options. That case is recognized in exact arithmetic before the search, so this says nothing of counts that are only close. Fewer than two events produce none either.
 - Batches that all have the same share produce no bursts, with any options, whatever their sizes. That case is recognized in exact arithmetic before the search, so this says nothing of shares that are only close.
 - A burst never starts or ends with a batch in which nothing matches, such as an empty one.
-- Without a background, shifting all the times by the same whole number moves each burst's start and end, and changes nothing else.
+- Without a background, shifting all the times by the same whole number changes nothing but each burst's start and end. With a unit of 1, those move by that number.
 - Time with no activity never matters. Moving a background's active periods, each with its events and keeping their order, changes nothing but the bursts' starts and ends. That includes shifting everything. Cutting one period into two isn't covered, and can change how a strength rounds.
-- An outline's order has every item once, by time, with simultaneous events in the order that you gave. A burst's start and end are those of its first and last items.
+- An outline's order has every item once, by time, with simultaneous events in the order that you gave. For batches, or with a unit of 1, a burst's start and end are those of its first and last items.
 - Batches are refused exactly when one has impossible counts, and the failure names the first such batch.
 - A background is refused exactly when it has a bad period, and a search against it exactly when a time has no activity. Each failure names the first.
 - A ranking has each burst of the chosen level once, and each is at least as strong as all those after it. This is checked for Text and Int keys.
 - `in_times`, `in_times_against`, `in_batches` and `rank` always end. No level is above 128 at a scale of 2 or more, or 256 against a background, and that limit doubles each time that the scale's distance from 1 is halved. So this doesn't rule out running out of memory with a scale very near 1.
-- No index or whole-number sum goes out of range, for any times, counts or activities, as long as `items` is given one of the outline's own bursts.
+- No index or whole-number sum goes out of range, for any times, counts, activities or units, as long as `items` is given one of the outline's own bursts.
 
 The prover can't follow logarithms, so the few facts that the proofs need about them are checked on every call that uses them. A call would panic if one were false, and the proofs are about calls that don't. They also trust some of the claims in Stet's own library.
 
@@ -130,7 +155,8 @@ The proofs don't say that a burst is ever found. These are tested:
 - Events that are evenly spaced in activity produce no bursts, even at a price of 0, for scales from 1.01 up. That's when all the gaps are equal, and neither end stretch is longer than a gap.
 - A search's time grows far more slowly than its background. test/large.stet times one of a day and one of a year.
 - A burst of batches starts and ends with one whose share is above that of the whole stream. That's tested for scales from 1.01 up. Very near 1, rounding can outweigh the difference between two levels. That's within about 1e-15 of 1, or about 1e-16 for each batch if the counts add up to more than 2^53.
-- Without a background, spreading simultaneous events adds no time to a stream, and a burst's events come faster than the whole stream's. The same number of events in every unit of time produces no bursts, even at a price of 0.
+- Without a background, spreading simultaneous events adds no time to a stream, and a burst's events come faster than the whole stream's. The same number of events in every tick produces no bursts, even at a price of 0.
 - How often chance alone makes a burst, at the figures given for `price`. test/chance.stet measures them on 100,000 streams of each size.
-- Ties in a ranking keep their order.
+- Ties in a ranking keep their order, and a unit doesn't change a ranking's order.
+- Batches ignore the unit.
 - A program that imports the package can be released. Its release proves some of the claims again, and test/importer.sh tries that with the examples above.

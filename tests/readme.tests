@@ -1,5 +1,7 @@
 // The examples in README.md.
-import bursts { Background, Batch, Outline, Period, in_batches, in_times, in_times_against, rank }
+import bursts {
+  Background, Batch, Options, Outline, Period, in_batches, in_times, in_times_against, rank,
+}
 
 test "the outline of event times" {
   times = [0, 100, 200, 300, 310, 320, 330, 331, 332, 333, 334, 335, 336, 346, 356, 366, 500, 600]
@@ -35,4 +37,11 @@ test "the ranking of three words against all the mail" {
   expect rank(outlines).map(entry => {
     "{entry.key} {entry.burst.start} {entry.burst.end} {entry.burst.strength.to_fixed(1)}"
   }) == ["launch 2000 2050 3.1", "outage 1200 1680 2.7"]
+}
+
+test "a burst in whole days" {
+  hours = [5, 130, 250, 260, 270, 275, 280, 290, 300, 450, 600]
+  outline = in_times(hours.map(hour => hour * 3600), Options { unit: 86_400 })
+  expect outline.bursts.map(burst => "{burst.level}: {burst.start} to {burst.end}")
+    == ["1: 864000 to 1123199", "2: 864000 to 1123199"]
 }
