@@ -36,6 +36,20 @@ fn one_crowd() {
   check(outline.bursts.all(burst => outline.items(burst).size == size), "each has the whole crowd")
 }
 
+// Each day has two clumps of five events, so every burst meets another in its unit.
+fn many_bursts_in_days() {
+  times = List.filled_by(size, at => at / 5 * 43_200 + 100 + at % 5)
+  exact = timed("many bursts", () => bursts.in_times(times, Options { price: 0.1 }))
+  days = timed("in days", () => bursts.in_times(times, Options { price: 0.1, unit: 86_400 }))
+  check(days.bursts.size == exact.bursts.size and days.bursts.size > size, "it has them all")
+  check(
+    days.bursts.all(
+      burst => (burst.start % 86_400, burst.end % 86_400) is (0, 104) | (43_300, 86_399)
+    ),
+    "only the edges that face another day are rounded",
+  )
+}
+
 fn many_keys() {
   var outlines = Map<Int, Outline>()
   timed("batches", () => {
@@ -103,6 +117,7 @@ fn one_steady_key() {
 fn main() {
   shuffled_times()
   one_crowd()
+  many_bursts_in_days()
   many_keys()
   many_keys_against_a_background()
   one_steady_key()
