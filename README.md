@@ -125,31 +125,44 @@ Pass them as `bursts.Options { price: 1.5 }`. Check a number from outside with `
 - **Size.** Two million shuffled times take about 0.2 s and 110 MB. Apart from the sort, time grows with the number of items times the levels that they reach. Against a background, each event also takes one binary search of the periods. 20,000 keys of 100 events take about 0.15 s against 1,440 periods, and 0.6 s against 525,600.
 
 ## What's proved
-What's said of bursts and outlines holds with or without a background, and in any unit, unless it says which.
+These hold with any options, and with or without a background, unless they say otherwise. None of them says that a burst is ever found, or how strong it is. That's only tested.
 
+An outline:
 - Every burst above level 1 lies wholly inside its parent, which is one level below. That holds of both its items and its times.
-- Two bursts at one level never share an event, a batch or an instant: one ends before the other starts. Bursts are listed in outline order.
-- A burst has exactly the events from the time of its first to that of its last, and so all the events at one time or none of them. They all lie from its start to its end.
-- A unit changes nothing in an outline but its bursts' starts and ends. Each moves to the edge of its unit, or as far as fits in 64 bits. But an end stays put if a later burst starts in the same unit, and so does that start.
+- Two bursts at one level never share an event, a batch or an instant: one ends before the other starts. Each burst is followed by those inside it, and then by later ones.
+- A burst has all the events from its first to its last, and no others, and they all lie from its start to its end. It never splits simultaneous events.
+- `outline.order` has every item once, by time, with simultaneous events in the order that you gave.
 - `levels` and `bursts` agree. Each gap or batch has the level of the highest burst that it's in, or else 0, and those on either side of a burst are at a lower level than it is.
-- A burst's strength is a finite number above 0, and is more than the price of stepping up. The search checks the last of those for each burst, and leaves out one that only breaks even.
-- Without a background, evenly spaced events produce no bursts, with any options. That includes events that are all simultaneous.
-- Against a background, events whose count in every tick is in proportion to that tick's activity produce no bursts, with any options. That case is recognized in exact arithmetic before the search, so this says nothing of counts that are only close. Fewer than two events produce none either.
-- Batches that all have the same share produce no bursts, with any options, whatever their sizes. That case is recognized in exact arithmetic before the search, so this says nothing of shares that are only close.
-- A burst never starts or ends with a batch in which nothing matches, such as an empty one.
+- A burst's strength is a finite number above 0, and is more than the price of stepping up. The search checks each burst against that price, and leaves out one that only breaks even.
+- A burst of batches never starts or ends with one in which nothing matches, such as an empty one.
+
+Starts and ends:
+- For batches, or with a unit of 1, a burst starts at its first item and ends at its last.
+- For times, a larger unit moves each start and end outward to the edge of its unit, as far as fits in 64 bits, and changes nothing else in the outline. But if one burst ends and another then starts in the same unit, that end and that start don't move.
+
+What has no bursts:
+- Without a background, times that are evenly spaced, or all the same.
+- Against a background, fewer than two events.
+- Against a background, events whose count in every tick is in proportion to that tick's activity. That takes at least one event in every tick that has any activity, so it suits coarse ticks such as days. Sparser events that are evenly spaced in activity are only tested.
+- Batches that all have the same share, whatever their sizes.
+
+The spacing, proportion or share has to be exact in the numbers that you pass. One that's only close isn't covered, and nor is a steady stream whose times were rounded unevenly by a coarse clock.
+
+Moving the times:
 - Without a background, shifting all the times by the same whole number changes nothing but each burst's start and end. With a unit of 1, those move by that number.
-- Time with no activity never matters. Moving a background's active periods, each with its events and keeping their order, changes nothing but the bursts' starts and ends. That includes shifting everything. Cutting one period into two isn't covered, and can change how a strength rounds.
-- An outline's order has every item once, by time, with simultaneous events in the order that you gave. For batches, or with a unit of 1, a burst's start and end are those of its first and last items.
-- Batches are refused exactly when one has impossible counts, and the failure names the first such batch.
-- A background is refused exactly when it has a bad period, and a search against it exactly when a time has no activity. Each failure names the first.
-- A ranking has each burst of the chosen level once, and each is at least as strong as all those after it. This is checked for Text and Int keys.
-- `in_times`, `in_times_against`, `in_batches` and `rank` always end. No level is above 128 at a scale of 2 or more, or 256 against a background, and that limit doubles each time that the scale's distance from 1 is halved. So this doesn't rule out running out of memory with a scale very near 1.
+- Against a background, the idle time between periods never matters. Moving the active periods, each with its events and keeping their order, changes nothing but the bursts' starts and ends. That includes shifting everything. Cutting one period into two isn't covered, and can change how a strength rounds.
+
+Refusals and rankings:
+- Batches are refused exactly when one has impossible counts, a background exactly when it has a bad period, and a search against it exactly when a time has no activity. Each failure names the first.
+- A ranking has each burst of the chosen level once, with its key, and strongest first. That's proved only for Text and Int keys, though other keys use the same code.
+
+Limits:
+- `in_times`, `in_times_against`, `in_batches` and `rank` always end, but a scale very near 1 can still use up memory. At a scale of 2 or more, no level is above 128, or 256 against a background. That limit doubles each time that the scale's distance from 1 is halved.
 - No index or whole-number sum goes out of range, for any times, counts, activities or units, as long as `items` is given one of the outline's own bursts.
 
 The prover can't follow logarithms, so the few facts that the proofs need about them are checked on every call that uses them. A call would panic if one were false, and the proofs are about calls that don't. They also trust some of the claims in Stet's own library.
 
 ## What's only tested
-The proofs don't say that a burst is ever found. These are tested:
 - The levels cost the least that any could, and the bursts and their strengths follow from them. They're compared with a plain version of the paper's search, to within 1e-7, on up to 400 gaps or batches. So a strength's exact value is only tested too.
 - Against a background, the same goes for the gaps' lengths, which that version works out in exact fractions, for times and activities up to the limits of 64 bits.
 - Events that are evenly spaced in activity produce no bursts, even at a price of 0, for scales from 1.01 up. That's when all the gaps are equal, and neither end stretch is longer than a gap.
