@@ -15,7 +15,7 @@
 9. A burst's strength is a finite number, and is more than the price of stepping up.
 10. An outline's levels and its bursts say the same thing.
 11. Spreading simultaneous events keeps each inside its tick, so it adds no time to a stream.
-12. A program that imports the package can be proved and released.
+12. A program that imports the package can be proved and released. So can a library for other languages, with any of the options in the calls that it exports.
 13. Time with no activity never matters. Lengthening or shortening it, with later periods and events moved to match, changes no burst's members, level or strength.
 14. Events whose count in every tick is in proportion to that tick's activity count as evenly spaced, and produce no bursts.
 15. The unit never changes which bursts there are, their members, levels or strengths, or their order in an outline or a ranking.

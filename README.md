@@ -173,3 +173,4 @@ The prover can't follow logarithms, so the few facts that the proofs need about 
 - Ties in a ranking keep their order, and a unit doesn't change a ranking's order.
 - Batches ignore the unit.
 - A program that imports the package can be released. Its release proves some of the claims again, and test/importer.sh tries that with the examples above.
+- A library that imports the package can be released for Python, Rust, Go, C and JavaScript, with the options or a unit in the calls that it exports. test/exporter.sh tries that.

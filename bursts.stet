@@ -18,7 +18,9 @@ import ./fit/units
 
 pub type Scale = F64 where it > 1.0 and it.is_finite()
 pub type Price = F64 where it >= 0.0 and it.is_finite()
-pub type Unit = units.Unit
+
+// This isn't an alias of `units.Unit`, since other languages can't take a private module's type.
+pub type Unit = Int where it >= 1
 
 pub data Options {
   // Each level is this many times as intense as the one below. It's Kleinberg's s. Halving its
