@@ -1,7 +1,7 @@
 # Notes
 
 ## Open questions about the spec
-- **What if one burst ends and another starts in the same unit?** Rounding both, as the ticket on units says, would make bursts at one level overlap, which SPEC.md rules out. So that end and that start stay at their events' exact times, and aren't on a unit's edge. If whole units matter more than rule 2, the owner has to say so.
+None.
 
 ## Rules that must always hold
 1. Every burst lies wholly inside one at the level below, with or without a background, and in any unit.
@@ -39,4 +39,4 @@
 - A key's search doesn't get much slower as the background gets longer.
 - A unit is a whole number of ticks, from 1 up, and units are counted from time 0 in both directions. Batches ignore it.
 - A burst starts at the first tick of its first event's unit, and ends at the last tick of its last event's, or at the least or greatest time that fits in 64 bits. The added time needs no activity, and an event in it doesn't join the burst.
-- A burst's end isn't moved if a later burst, at any level, starts in the same unit. Nor is its start, if an earlier one ends in the same unit.
+- A burst's end isn't moved if a later burst, at any level, starts in the same unit. Nor is its start, if an earlier one ends in the same unit. The owner has settled that, since bursts must never overlap.
