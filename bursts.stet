@@ -147,6 +147,7 @@ spec fn is_before(a: Burst, b: Burst) -> Bool { a.last < b.first and a.end < b.s
 pub fn Outline.items(self, burst: Burst) -> [Size] {
   require burst.first <= burst.last < @order.size
 
+  claim succeeds == @bursts.has(burst)
   claim result.size == burst.last - burst.first + 1
   claim every at in burst.first..=burst.last { result[at - burst.first] == @order[at] }
 

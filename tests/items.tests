@@ -1,6 +1,10 @@
 // An outline gives the items of its own bursts, and refuses any other.
 
-import bursts { Outline, in_times, rank }
+import bursts {
+  Background, Batch, Burst, Options, Outline, in_batches, in_times, in_times_against, rank,
+}
+import random
+import ./drawn { random_stream, random_unit }
 
 const peak = [
   0, 100, 200, 300, 310, 320, 330, 331, 332, 333, 334, 335, 336, 346, 356, 366, 500, 600,
@@ -30,4 +34,45 @@ test "a copy from a ranking, or from a second search, is the outline's own" {
   expect rank(outlines).map(entry => "{entry.key} {outlines[entry.key].items(entry.burst)}")
     == ["a [3, 4, 5, 6, 7, 8, 9, 10, 11, 12, 13, 14, 15]", "b [1, 2, 3, 4, 5]"]
   expect outlines["b"].items(in_times(clump).bursts[0]) == [1, 2, 3, 4, 5]
+}
+
+// Returns the burst, and copies of it that each differ in one field.
+fn near_misses(burst: Burst, far: Size) -> List<Burst> {
+  [
+    burst,
+    Burst { ..burst, level: burst.level - 1 },
+    Burst { ..burst, level: burst.level + far },
+    Burst { ..burst, parent: if burst.parent is none { 0 } else { none } },
+    Burst { ..burst, start: burst.start - far },
+    Burst { ..burst, end: burst.end + far },
+    Burst { ..burst, first: burst.first + far },
+    Burst { ..burst, last: burst.last + far },
+    Burst { ..burst, strength: burst.strength.nextafter(0.0) },
+    Burst { ..burst, strength: F64.nan() },
+  ]
+}
+
+test "an outline of any kind gives the items of just the bursts that it lists" (seed: u16) {
+  var rng = random.new(seed)
+  stream = random_stream(edit rng, bits: 4)
+  options = Options { price: 0.2, unit: random_unit(edit rng, bits: 1) }
+  batches = stream.times.map(_ => Batch { matching: 1 << rng.below(8), total: 1000 })
+  outlines = [
+    in_times([]),
+    in_times(stream.times, options),
+    in_times_against(stream.times, Background.new(stream.periods), options),
+    in_batches(batches, options),
+  ]
+
+  far = each(1, 1 << 55)
+  candidates = outlines.flat_map(outline => outline.bursts.flat_map(own => near_misses(own, far)))
+  for outline in outlines {
+    for burst in candidates {
+      if outline.bursts.has(burst) {
+        expect outline.items(burst) == outline.order[burst.first..=burst.last]
+      } else {
+        expect is_refused(() => outline.items(burst).size)
+      }
+    }
+  }
 }
