@@ -21,6 +21,7 @@ None.
 15. The unit never changes which bursts there are, their members, levels or strengths, or their order in an outline or a ranking.
 16. All of a burst's events lie from its start to its end.
 17. With a unit of 1, which is the default, a burst runs from its first event to its last, and no time is spent on rounding.
+18. An outline only gives the items of its own bursts, and checking that takes no longer as it gets more of them.
 
 ## Other rules
 - A gap or batch that fits two levels equally well gets the lower one.

@@ -103,7 +103,7 @@ demo/main.stet is a longer example.
 | `in_times_against(times, background, options)` | Outlines the bursts among times in any order, taking a gap's length to be the activity between its events. It fails with `InvalidTime` at the first time in your list that has no activity. |
 | `in_batches(batches, options)` | Outlines the stretches in which a larger share of the items match. It fails with `InvalidBatch` unless each batch has `0 <= matching <= total`. |
 | `outline.bursts` | Each burst, followed by those inside it. A burst has a `level`, `parent`, `start`, `end` and `strength`. |
-| `outline.items(burst)` | The positions of a burst's events or batches in your list, in time order. A burst from another outline gets the wrong positions, or panics. |
+| `outline.items(burst)` | The positions of a burst's events or batches in your list, in time order. It fails with `InvalidBurst` unless the burst equals, in every field, one that the outline lists, as a copy from a ranking does. |
 | `outline.levels` | The level of each gap or batch, in time order. It's 0 outside all bursts. |
 | `rank(outlines, level)` | All the keys' bursts at one level, strongest first. By default that's level 1, the outermost. Ties keep the map's order. |
 
@@ -154,11 +154,12 @@ Moving the times:
 
 Refusals and rankings:
 - Batches are refused exactly when one has impossible counts, a background exactly when it has a bad period, and a search against it exactly when a time has no activity. Each failure names the first.
+- `items` refuses a burst exactly when the outline doesn't list it. Otherwise it gives that burst's items.
 - A ranking has each burst of the chosen level once, with its key, and strongest first. That's proved only for Text and Int keys, though other keys use the same code.
 
 Limits:
 - `in_times`, `in_times_against`, `in_batches` and `rank` always end, but a scale very near 1 can still use up memory. At a scale of 2 or more, no level is above 128, or 256 against a background. That limit doubles each time that the scale's distance from 1 is halved.
-- No index or whole-number sum goes out of range, for any times, counts, activities or units, as long as `items` is given one of the outline's own bursts.
+- No index or whole-number sum goes out of range, for any times, counts, activities or units.
 
 The prover can't follow logarithms, so the few facts that the proofs need about them are checked on every call that uses them. A call would panic if one were false, and the proofs are about calls that don't. They also trust some of the claims in Stet's own library.
 
@@ -167,6 +168,7 @@ The prover can't follow logarithms, so the few facts that the proofs need about 
 - Against a background, the same goes for the gaps' lengths, which that version works out in exact fractions, for times and activities up to the limits of 64 bits.
 - Events that are evenly spaced in activity produce no bursts, even at a price of 0, for scales from 1.01 up. That's when all the gaps are equal, and neither end stretch is longer than a gap.
 - A search's time grows far more slowly than its background. test/large.stet times one of a day and one of a year.
+- `items` doesn't search the outline. test/large.stet times it on a million bursts.
 - A burst of batches starts and ends with one whose share is above that of the whole stream. That's tested for scales from 1.01 up. Very near 1, rounding can outweigh the difference between two levels. That's within about 1e-15 of 1, or about 1e-16 for each batch if the counts add up to more than 2^53.
 - Without a background, spreading simultaneous events adds no time to a stream, and a burst's events come faster than the whole stream's. The same number of events in every tick produces no bursts, even at a price of 0.
 - How often chance alone makes a burst, at the figures given for `price`. test/chance.stet measures them on 100,000 streams of each size.

@@ -70,8 +70,15 @@ pub data Burst {
   strength: F64,
 }
 
-// Every burst has some items, so `items` accepts it. That's a `where`, since an importer can't use
-// a type's claim to prove that call's guard.
+// The burst isn't one of those that the outline lists.
+pub data InvalidBurst {}
+
+InvalidBurst is Shown {
+  fn text(self) -> Text { "the burst isn't one of this outline's" }
+}
+
+// Every burst has some items. That's a `where`, since an importer can't use a type's claim to prove
+// a guard.
 pub type Outline {
   // Each burst is followed by those inside it, and then by later ones.
   pub readonly bursts: List<Burst>,
@@ -81,6 +88,10 @@ pub type Outline {
 
   // The positions of all the events or batches in the list that was searched, in time order.
   pub readonly order: List<Size>,
+
+  // A burst's position in `bursts` is its level plus the entry for its first item, so `items` needs
+  // no search.
+  index: List<nesting.Offset>,
 } where bursts.all(burst => burst.first <= burst.last < order.size)
   claim every burst in @bursts { burst.start <= burst.end }
 
@@ -111,6 +122,11 @@ pub type Outline {
   // The levels and the bursts say the same thing, so either can be worked out from the other.
   claim levels_agree(@levels, @bursts, @order.size - @levels.size)
   claim every burst in @bursts { is_longest(burst, @levels, @order.size - @levels.size) }
+
+  claim every at, burst in @bursts { @index.get(burst.first) == at - burst.level }
+
+// The index is private, so importers couldn't compare outlines without this.
+pub Outline is Equal
 
 // True if `levels` gives each gap or batch the level of the highest burst that has it, or else 0.
 // A burst has `extra` more items than it has gaps or batches.
@@ -143,14 +159,16 @@ spec fn is_inside(inner: Burst, outer: Burst) -> Bool {
 spec fn is_before(a: Burst, b: Burst) -> Bool { a.last < b.first and a.end < b.start }
 
 // Returns the positions of a burst's events or batches in the list that was searched, in time
-// order. The burst has to be one of this outline's.
-pub fn Outline.items(self, burst: Burst) -> [Size] {
-  require burst.first <= burst.last < @order.size
-
+// order. It fails unless the burst equals one of this outline's, in every field.
+pub fn Outline.items(self, burst: Burst) -> [Size] fails InvalidBurst {
   claim succeeds == @bursts.has(burst)
-  claim result.size == burst.last - burst.first + 1
-  claim every at in burst.first..=burst.last { result[at - burst.first] == @order[at] }
+  claim if succeeds {
+    result.size == burst.last - burst.first + 1
+      and every at in burst.first..=burst.last { result[at - burst.first] == @order[at] }
+  }
 
+  offset = @index.get(burst.first) else fail InvalidBurst {}
+  if @bursts.get(offset + burst.level) != burst { fail InvalidBurst {} }
   @order[burst.first..=burst.last]
 }
 
@@ -303,7 +321,12 @@ fn outline_of_events(times: [Int], take order: List<Size>, spans: [nesting.Span]
   })
 
   // allow(slow-guard): it's one more pass over the bursts
-  Outline { bursts, levels: nesting.levels_of(spans, max(times.size - 1, 0)), order }
+  Outline {
+    bursts,
+    levels: nesting.levels_of(spans, max(times.size - 1, 0)),
+    order,
+    index: nesting.index_of(spans),
+  }
 }
 
 // What a burst's start and end become in whole units, if it's one of `bursts`.
@@ -450,7 +473,12 @@ pub fn in_batches(batches: [Batch], options: Options = Options {}) -> Outline fa
   })
 
   // allow(slow-guard): it's one more pass over the bursts
-  Outline { bursts, levels: nesting.levels_of(spans, steps.size), order: positions(steps.size) }
+  Outline {
+    bursts,
+    levels: nesting.levels_of(spans, steps.size),
+    order: positions(steps.size),
+    index: nesting.index_of(spans),
+  }
 }
 
 fn has_one_share(batches: [Batch]) -> Bool {

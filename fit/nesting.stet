@@ -203,3 +203,31 @@ pub fn levels_of(spans: [Span], count: Size) -> List<Int> {
 
   levels
 }
+
+// The difference between two Sizes.
+pub type Offset = Int where -(1 << 56) <= it <= 1 << 56
+
+// Returns what to add to a span's level to get its position, for each step that a span starts at.
+// Spans that start together are listed together, a level at a time, so one number serves them all.
+pub fn index_of(spans: [Span]) -> List<Offset> {
+  proved require every at, span in spans {
+    span.from < span.to
+      and has_place(span, spans, at)
+      and every before in 0..at { precedes(spans[before], span) }
+  }
+
+  claim every at, span in spans { result.get(span.from) == at - span.level }
+
+  latest = spans.last() else return []
+  var index = List.filled(latest.from + 1, Offset(0))
+  for at, span in spans {
+    invariant index.size == latest.from + 1
+    invariant every done in 0..at { index[spans[done].from] == done - spans[done].level }
+
+    prove if at > 0 and spans[at - 1].from == span.from { span.level == spans[at - 1].level + 1 }
+    prove every done in 0..at { spans[done].from <= spans[at - 1].from <= span.from }
+    index[span.from] = at - span.level
+  }
+
+  index
+}

@@ -50,6 +50,18 @@ fn many_bursts_in_days() {
   )
 }
 
+// Every other batch is a burst.
+fn items_of_many_bursts() {
+  batches = List.filled_by(size, at => Batch { matching: at % 2 * 90, total: 1000 })
+  outline = timed("a million bursts", () => bursts.in_batches(batches))
+  start = Clock.monotonic()
+  count = outline.bursts.sum(burst => outline.items(burst).size)
+  elapsed = Clock.monotonic() - start
+  Console.print("their items: {elapsed}")
+  check(outline.bursts.size == size / 2 and count == size / 2, "each has one batch")
+  check(elapsed < 1s, "listing them takes no search")
+}
+
 fn many_keys() {
   var outlines = Map<Int, Outline>()
   timed("batches", () => {
@@ -118,6 +130,7 @@ fn main() {
   shuffled_times()
   one_crowd()
   many_bursts_in_days()
+  items_of_many_bursts()
   many_keys()
   many_keys_against_a_background()
   one_steady_key()

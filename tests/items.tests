@@ -1,7 +1,8 @@
 // An outline gives the items of its own bursts, and refuses any other.
 
 import bursts {
-  Background, Batch, Burst, Options, Outline, in_batches, in_times, in_times_against, rank,
+  Background, Batch, Burst, InvalidBurst, Options, Outline, in_batches, in_times, in_times_against,
+  rank,
 }
 import random
 import ./drawn { random_stream, random_unit }
@@ -12,21 +13,16 @@ const peak = [
 
 const clump = [0, 100, 101, 102, 103, 104, 200]
 
-fn is_refused<E>(call: fn() -> Int fails E) -> Bool {
-  _ = call() catch _ { return true }
-  false
-}
-
 test "another key's burst is refused, whether or not its positions fit" {
   (a, b) = (in_times(peak), in_times(clump))
   expect b.bursts[0].start == 100 and b.bursts[0].end == 104
-  expect is_refused(() => a.items(b.bursts[0]).size)
-  expect is_refused(() => b.items(a.bursts[0]).size)
+  expect a.items(b.bursts[0]) fails InvalidBurst {}
+  expect b.items(a.bursts[0]) fails InvalidBurst {}
 }
 
 test "so is one that only differs in its start and end" {
   later = in_times(clump.map(time => time + 1000))
-  expect is_refused(() => in_times(clump).items(later.bursts[0]).size)
+  expect in_times(clump).items(later.bursts[0]) fails InvalidBurst {}
 }
 
 test "a copy from a ranking, or from a second search, is the outline's own" {
@@ -36,6 +32,12 @@ test "a copy from a ranking, or from a second search, is the outline's own" {
   expect outlines["b"].items(in_times(clump).bursts[0]) == [1, 2, 3, 4, 5]
 }
 
+expect "{InvalidBurst {}}" == "the burst isn't one of this outline's"
+
+test "outlines can be compared" {
+  expect in_times(clump) == in_times(clump) and in_times(clump) != in_times(peak)
+}
+
 // Returns the burst, and copies of it that each differ in one field.
 fn near_misses(burst: Burst, far: Size) -> List<Burst> {
   [
@@ -43,8 +45,8 @@ fn near_misses(burst: Burst, far: Size) -> List<Burst> {
     Burst { ..burst, level: burst.level - 1 },
     Burst { ..burst, level: burst.level + far },
     Burst { ..burst, parent: if burst.parent is none { 0 } else { none } },
-    Burst { ..burst, start: burst.start - far },
-    Burst { ..burst, end: burst.end + far },
+    Burst { ..burst, start: burst.start + far },
+    Burst { ..burst, end: burst.end - far },
     Burst { ..burst, first: burst.first + far },
     Burst { ..burst, last: burst.last + far },
     Burst { ..burst, strength: burst.strength.nextafter(0.0) },
@@ -71,7 +73,7 @@ test "an outline of any kind gives the items of just the bursts that it lists" (
       if outline.bursts.has(burst) {
         expect outline.items(burst) == outline.order[burst.first..=burst.last]
       } else {
-        expect is_refused(() => outline.items(burst).size)
+        expect outline.items(burst) fails InvalidBurst {}
       }
     }
   }
