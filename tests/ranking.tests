@@ -1,4 +1,4 @@
-import bursts { Batch, Outline, in_batches, rank }
+import bursts { Batch, Options, Outline, in_batches, rank }
 
 fn outline_of(counts: [Int]) -> Outline {
   in_batches(counts.map(matching => Batch { matching, total: 1000 }))
@@ -56,4 +56,38 @@ test "ties keep their order in a long ranking too" (picks: List<u8>) {
   ranking = rank(outlines)
   expect ranking.size == 2 * picks.size
   expect ranking.map(entry => (-entry.burst.strength, -entry.key, entry.burst.start)).is_sorted()
+}
+
+// Each word's four weeks are searched with its own options.
+fn weather(frost: Options, rain: Options, flood: Options) -> Map<Text, Outline> {
+  words = [
+    ("frost", [9, 1, 0, 1], frost),
+    ("rain", [8, 9, 8, 7], rain),
+    ("flood", [0, 1, 40, 2], flood),
+  ]
+
+  Map.of(words, ((word, weeks, options)) => {
+    (Text(word), in_batches(weeks.map(matching => Batch { matching, total: 200 }), options))
+  })
+}
+
+fn strengths(outlines: Map<Text, Outline>) -> List<Text> {
+  rank(outlines).map(entry => "{entry.key} {entry.burst.strength.to_fixed(3)}")
+}
+
+fn is_refused<E>(call: fn() -> Int fails E) -> Bool {
+  _ = call() catch _ { return true }
+  false
+}
+
+test "a key with another scale is refused, even if it has no bursts" {
+  (usual, low) = (Options {}, Options { scale: 1.1 })
+  expect is_refused(() => rank(weather(usual, usual, low)).size)
+  expect is_refused(() => rank(weather(usual, low, usual)).size)
+}
+
+test "keys with one scale are ranked, whatever their prices" {
+  (usual, low) = (Options {}, Options { scale: 1.5 })
+  expect strengths(weather(low, low, low)) == ["flood 11.609", "frost 2.313"]
+  expect strengths(weather(usual, usual, Options { price: 2.0 })) == ["flood 18.369", "frost 3.557"]
 }
