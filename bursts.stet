@@ -89,6 +89,9 @@ pub type Outline {
   // The positions of all the events or batches in the list that was searched, in time order.
   pub readonly order: List<Size>,
 
+  // The scale that the search was given.
+  pub readonly scale: Scale,
+
   // A burst's position in `bursts` is its level plus the entry for its first item, so `items` needs
   // no search.
   index: List<nesting.Offset>,
@@ -213,6 +216,7 @@ spec fn is_evenly_spaced(times: [Int], order: [Size]) -> Bool {
 // Give the times in the ticks that their clock resolves. Events that have the same time are taken
 // to be spread evenly across that one tick.
 pub fn in_times(times: [Int], options: Options = Options {}) -> Outline {
+  claim result.scale == options.scale
   claim is_time_order(result.order, times)
   claim every burst in result.bursts { has_its_events(burst, result.order, times, options.unit) }
   claim result.levels.size == max(times.size - 1, 0)
@@ -234,7 +238,7 @@ pub fn in_times(times: [Int], options: Options = Options {}) -> Outline {
   sorted = order.map(at => offsets[at])
   gap_count = max(times.size - 1, 0)
   spans = gaps.spans_between(sorted, options.scale, toll_for(gap_count, options.price))
-  outline_of_events(times, order, spans).in_units(options.unit)
+  outline_of_events(times, order, spans, options.scale).in_units(options.unit)
 }
 
 // Finds the bursts among events that happened at these times, which may be in any order. A gap's
@@ -254,6 +258,7 @@ pub fn in_times_against(
       and every time in times[..position] { background.is_active_at(time) }
   }
 
+  claim if succeeds { result.scale == options.scale }
   claim if succeeds {
     is_time_order(result.order, times)
       and every burst in result.bursts { has_its_events(burst, result.order, times, options.unit) }
@@ -284,11 +289,16 @@ pub fn in_times_against(
   // The stretches before the first event and after the last count toward the price.
   toll = toll_for(times.size + 1, options.price)
   spans = activity.spans_against(sorted, background.timeline, options.scale, toll)
-  outline_of_events(times, order, spans).in_units(options.unit)
+  outline_of_events(times, order, spans, options.scale).in_units(options.unit)
 }
 
 // `order` puts the times in order, and the spans are of the gaps between them.
-fn outline_of_events(times: [Int], take order: List<Size>, spans: [nesting.Span]) -> Outline {
+fn outline_of_events(
+  times: [Int],
+  take order: List<Size>,
+  spans: [nesting.Span],
+  scale: Scale,
+) -> Outline {
   proved require is_time_order(order, times)
   proved require nesting.is_outline(spans, max(times.size - 1, 0), 0.0)
   proved require every span in spans {
@@ -296,6 +306,7 @@ fn outline_of_events(times: [Int], take order: List<Size>, spans: [nesting.Span]
       and (span.to == times.size - 1 or times[order[span.to]] < times[order[span.to + 1]])
   }
 
+  claim result.scale == scale
   claim result.order == old order and result.levels.size == max(times.size - 1, 0)
   claim every burst in result.bursts { has_its_events(burst, result.order, times, unit: 1) }
   claim result.bursts.size == spans.size and every at, burst in result.bursts {
@@ -325,6 +336,7 @@ fn outline_of_events(times: [Int], take order: List<Size>, spans: [nesting.Span]
     bursts,
     levels: nesting.levels_of(spans, max(times.size - 1, 0)),
     order,
+    scale,
     index: nesting.index_of(spans),
   }
 }
@@ -344,6 +356,7 @@ spec fn end_in_units(burst: Burst, bursts: [Burst], unit: Unit) -> Int {
 internal spec fn is_in_units(rounded: Outline, exact: Outline, unit: Unit) -> Bool {
   rounded.order == exact.order
     and rounded.levels == exact.levels
+    and rounded.scale == exact.scale
     and rounded.bursts.size == exact.bursts.size
     and every at, burst in rounded.bursts {
       identical(burst, Burst { ..exact.bursts[at], start: burst.start, end: burst.end })
@@ -419,6 +432,7 @@ pub fn in_batches(batches: [Batch], options: Options = Options {}) -> Outline fa
       and every batch in batches[..position] { 0 <= batch.matching <= batch.total }
   }
 
+  claim if succeeds { result.scale == options.scale }
   claim if succeeds {
     result.order == positions(batches.size)
       and result.levels.size == batches.size
@@ -477,6 +491,7 @@ pub fn in_batches(batches: [Batch], options: Options = Options {}) -> Outline fa
     bursts,
     levels: nesting.levels_of(spans, steps.size),
     order: positions(steps.size),
+    scale: options.scale,
     index: nesting.index_of(spans),
   }
 }
@@ -496,7 +511,15 @@ pub data Ranked<K: Owned> { key: K, burst: Burst }
 // map's order, and then in time order. Strengths only compare fairly if the outlines were made with
 // the same scale.
 pub fn rank<K: Key + Copy + Owned>(outlines: Map<K, Outline>, level: Size = 1) -> List<Ranked<K>> {
+  spec scales = outlines.values().map(outline => outline.scale)
+
   claim terminates
+
+  // A ranking never mixes scales, and nothing else stops one.
+  claim succeeds == every a in scales {
+    every b in scales { a == b }
+  }
+
   claim every j in 0..result.size {
     every i in 0..j { result[i].burst.strength >= result[j].burst.strength }
   }
