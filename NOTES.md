@@ -10,7 +10,7 @@ None.
 4. Shifting all times by the same whole number changes no burst's membership. Shifting a background with them changes no level or strength either.
 5. Simultaneous events never crash or hang a search, and a burst has all of them or none, with or without a background.
 6. No other choice of levels balances fit against the price of stepping up better, so a clump that can't pay that price isn't a burst. Tied events that count as evenly spaced are fitted as such.
-7. A ranking puts the strongest burst first, and loses none.
+7. A ranking puts the strongest burst first, loses none, and never mixes scales.
 8. Batches that all have the same share produce no bursts.
 9. A burst's strength is a finite number, and is more than the price of stepping up.
 10. An outline's levels and its bursts say the same thing.

@@ -105,9 +105,10 @@ demo/main.stet is a longer example.
 | `outline.bursts` | Each burst, followed by those inside it. A burst has a `level`, `parent`, `start`, `end` and `strength`. |
 | `outline.items(burst)` | The positions of a burst's events or batches in your list, in time order. It fails with `InvalidBurst` unless the burst equals, in every field, one that the outline lists, as a copy from a ranking does. |
 | `outline.levels` | The level of each gap or batch, in time order. It's 0 outside all bursts. |
-| `rank(outlines, level)` | All the keys' bursts at one level, strongest first. By default that's level 1, the outermost. Ties keep the map's order. |
+| `outline.scale` | The scale that the search was given. |
+| `rank(outlines, level)` | All the keys' bursts at one level, strongest first. By default that's level 1, the outermost. Ties keep the map's order. It fails with `MixedScales` unless all the outlines have exactly the same scale, even those with no bursts. That gives the position, in the map's order, of the first whose scale isn't the first one's. Prices, units, backgrounds and kinds of search may differ. |
 
-A burst's strength is Kleinberg's weight: the natural logarithm of how much likelier its gaps or batches are at its level than at the level below. Only compare strengths that were found with the same scale.
+A burst's strength is Kleinberg's weight: the natural logarithm of how much likelier its gaps or batches are at its level than at the level below. Only compare strengths that were found with the same scale, as `rank` does.
 
 | Option | Default | What it means |
 |-|-|-|
@@ -121,7 +122,7 @@ Pass them as `bursts.Options { price: 1.5 }`. Check a number from outside with `
 - **Give times in the ticks that your clock resolves.** Events with the same time are taken to be spread evenly across that one tick. If whole days are passed as seconds, each day's events look like a crowd in one second. A first or last tick that was only partly watched looks quiet, which can make those between a burst, unless a background gives it less activity.
 - **Without a background, a stream is measured against itself,** from its first event to its last. A word that's used steadily for one hour, and never again, has no burst in its times. For keys that come and go, use a background or batches. A single period is enough to say what was watched.
 - **Against a background, the stretches before the first event and after the last count too.** For m events, level 0's mean gap is all the activity over m + 1. Those two stretches are never in a burst, and have no entry in `levels`. So events that are even only by the clock, or only for a while, can be a burst. A burst's start and end come from its events' real times, and it may reach across time with no activity.
-- **No level's share of a batch is over 100%.** A key whose overall share times the scale is over 100% has no bursts, whatever its batches are, and one that's close to that only has them where nearly everything matches. If about half of all the items match, or more, use a scale below 2.
+- **No level's share of a batch is over 100%.** A key whose overall share times the scale is over 100% has no bursts, whatever its batches are, and one that's close to that only has them where nearly everything matches. If about half of all the items match, or more, use a scale below 2. Keys that are ranked together all need that same scale.
 - **Size.** Two million shuffled times take about 0.2 s and 110 MB. Apart from the sort, time grows with the number of items times the levels that they reach. Against a background, each event also takes one binary search of the periods. 20,000 keys of 100 events take about 0.15 s against 1,440 periods, and 0.6 s against 525,600.
 
 ## What's proved
@@ -155,7 +156,7 @@ Moving the times:
 Refusals and rankings:
 - Batches are refused exactly when one has impossible counts, a background exactly when it has a bad period, and a search against it exactly when a time has no activity. Each failure names the first.
 - `items` refuses a burst exactly when the outline doesn't list it. Otherwise it gives that burst's items.
-- A ranking has each burst of the chosen level once, with its key, and strongest first. That's proved only for Text and Int keys, though other keys use the same code.
+- A ranking is refused exactly when its outlines weren't all made with one scale, and the failure names the first that differs from the first outline. Otherwise it has each burst of the chosen level once, with its key, and strongest first. All that is proved only for Text and Int keys, though other keys use the same code.
 
 Limits:
 - `in_times`, `in_times_against`, `in_batches` and `rank` always end, but a scale very near 1 can still use up memory. At a scale of 2 or more, no level is above 128, or 256 against a background. That limit doubles each time that the scale's distance from 1 is halved.

@@ -421,7 +421,7 @@ spec fn is_one_share(batches: [Batch]) -> Bool {
 
 // Finds the bursts among batches, which are in time order. A burst is a stretch in which a larger
 // share of the items match. No level's share is over 1, so if half of all the items match or more,
-// use a scale below 2.
+// use a scale below 2, for this key and for any that it's ranked with.
 pub fn in_batches(batches: [Batch], options: Options = Options {}) -> Outline fails InvalidBatch {
   claim fails == any batch in batches { batch.matching < 0 or batch.matching > batch.total }
 
@@ -507,28 +507,54 @@ fn has_one_share(batches: [Batch]) -> Bool {
 
 pub data Ranked<K: Owned> { key: K, burst: Burst }
 
+// The outline at this position, in the map's order, wasn't made with the first one's scale.
+pub data MixedScales { position: Size }
+
+MixedScales is Shown {
+  fn text(self) -> Text {
+    "the outline at position {@position} wasn't made with the same scale as the first"
+  }
+}
+
 // Returns all the keys' bursts at one level, strongest first. Those of equal strength are in the
-// map's order, and then in time order. Strengths only compare fairly if the outlines were made with
-// the same scale.
-pub fn rank<K: Key + Copy + Owned>(outlines: Map<K, Outline>, level: Size = 1) -> List<Ranked<K>> {
-  spec scales = outlines.values().map(outline => outline.scale)
+// map's order, and then in time order. Strengths at different scales can't be compared, so it fails
+// unless all the outlines have the same one.
+pub fn rank<K: Key + Copy + Owned>(outlines: Map<K, Outline>, level: Size = 1) -> List<Ranked<K>>
+    fails MixedScales {
+  spec entries = outlines.entry_list()
 
   claim terminates
 
   // A ranking never mixes scales, and nothing else stops one.
-  claim succeeds == every a in scales {
-    every b in scales { a == b }
+  claim succeeds == every a in entries {
+    every b in entries { a.value.scale == b.value.scale }
   }
 
-  claim every j in 0..result.size {
-    every i in 0..j { result[i].burst.strength >= result[j].burst.strength }
+  // A refusal names the first outline whose scale isn't the first one's.
+  claim if fails MixedScales { position } {
+    position < entries.size
+      and entries[position].value.scale != entries[0].value.scale
+      and every each in entries[..position] { each.value.scale == entries[0].value.scale }
   }
 
-  claim is_permutation(result, outlines.entry_list().flat_map(each => {
-    each.value.bursts
-      .filter(burst => burst.level == level)
-      .map(burst => Ranked { key: each.key, burst })
-  }))
+  claim if succeeds {
+    every j in 0..result.size {
+      every i in 0..j { result[i].burst.strength >= result[j].burst.strength }
+    }
+  }
+
+  claim if succeeds {
+    is_permutation(result, entries.flat_map(each => {
+      each.value.bursts
+        .filter(burst => burst.level == level)
+        .map(burst => Ranked { key: each.key, burst })
+    }))
+  }
+
+  scales = outlines.map((_, outline) => outline.scale)
+  if scales.find_where(scale => scale != scales[0]) is some(position) {
+    fail MixedScales { position }
+  }
 
   var ranking = List<Ranked<K>>()
   for key, outline in outlines {

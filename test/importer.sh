@@ -99,7 +99,9 @@ fn of_batches(batches: [Batch], options: Options) -> Outline {
 }
 
 fn ranked(outlines: Map<Topic, Outline>) -> List<Ranked<Topic>> {
-  claim every at in 1..result.size { result[at - 1].burst.strength >= result[at].burst.strength }
+  claim if succeeds {
+    every at in 1..result.size { result[at - 1].burst.strength >= result[at].burst.strength }
+  }
 
   bursts.rank(outlines)
 }

@@ -1,4 +1,7 @@
-import bursts { Batch, Options, Outline, in_batches, rank }
+import bursts {
+  Background, Batch, MixedScales, Options, Outline, Period, in_batches, in_times, in_times_against,
+  rank,
+}
 
 fn outline_of(counts: [Int]) -> Outline {
   in_batches(counts.map(matching => Batch { matching, total: 1000 }))
@@ -75,15 +78,12 @@ fn strengths(outlines: Map<Text, Outline>) -> List<Text> {
   rank(outlines).map(entry => "{entry.key} {entry.burst.strength.to_fixed(3)}")
 }
 
-fn is_refused<E>(call: fn() -> Int fails E) -> Bool {
-  _ = call() catch _ { return true }
-  false
-}
-
 test "a key with another scale is refused, even if it has no bursts" {
-  (usual, low) = (Options {}, Options { scale: 1.1 })
-  expect is_refused(() => rank(weather(usual, usual, low)).size)
-  expect is_refused(() => rank(weather(usual, low, usual)).size)
+  (usual, low) = (Options {}, Options { scale: each(1.1, F64(2).nextafter(0.0)) })
+  level = each(1, 0, 99)
+  expect rank(weather(usual, usual, low), level) fails MixedScales { position: 2 }
+  expect rank(weather(usual, low, usual), level) fails MixedScales { position: 1 }
+  expect rank(weather(low, usual, usual), level) fails MixedScales { position: 1 }
 }
 
 test "keys with one scale are ranked, whatever their prices" {
@@ -91,3 +91,28 @@ test "keys with one scale are ranked, whatever their prices" {
   expect strengths(weather(low, low, low)) == ["flood 11.609", "frost 2.313"]
   expect strengths(weather(usual, usual, Options { price: 2.0 })) == ["flood 18.369", "frost 3.557"]
 }
+
+test "units, backgrounds and kinds of search may differ, but no kind's scale may" {
+  times = [0, 100, 101, 102, 103, 104, 200]
+  watched = Background.new([Period { start: 0, end: 999, activity: 1 }])
+  odd = each(0..3)
+  scales = List.filled_by(3, at => bursts.Scale(if at == odd { 3.0 } else { 2.0 }))
+  var outlines = Map<Int, Outline>.of_pairs([
+    (9, in_times([])),
+    (0, in_times(times, Options { scale: scales[0], unit: 60 })),
+    (1, in_times_against(times, watched, Options { scale: scales[1], unit: 7 })),
+    (
+      2,
+      in_batches([0, 0, 50].map(matching => Batch { matching, total: 100 }), Options {
+        scale: scales[2],
+      }),
+    ),
+  ])
+
+  expect rank(outlines) fails MixedScales { position: odd + 1 }
+  _ = outlines.swap_remove(odd)
+  expect rank(outlines).size == 2
+}
+
+expect "{MixedScales { position: 2 }}"
+  == "the outline at position 2 wasn't made with the same scale as the first"
