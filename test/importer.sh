@@ -116,6 +116,7 @@ fn main() {
   watched = Background.new([Period { start: 0, end: 999, activity: 1 }])
   minute = Unit.of(60) else panic("it's at least 1")
   thaw = of_times_against([500, 501, 502, 503], watched, Options { unit: minute })
+  if frost == flood { panic("outlines can be compared, and these differ") }
   print_items(thaw)
   print_items(frost)
   print_items(flood)

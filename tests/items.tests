@@ -34,10 +34,6 @@ test "a copy from a ranking, or from a second search, is the outline's own" {
 
 expect "{InvalidBurst {}}" == "the burst isn't one of this outline's"
 
-test "outlines can be compared" {
-  expect in_times(clump) == in_times(clump) and in_times(clump) != in_times(peak)
-}
-
 // Returns the burst, and copies of it that each differ in one field.
 fn near_misses(burst: Burst, far: Size) -> List<Burst> {
   [
