@@ -1,0 +1,30 @@
+// Where two choices of levels for batches are exactly as good, the lower one wins.
+
+import bursts { Batch, Options, in_batches }
+
+fn batches_of(counts: [(Int, Int)]) -> List<Batch> {
+  counts.map(((matching, total)) => Batch { matching, total })
+}
+
+fn out_of(total: Int, counts: [Int]) -> List<Batch> {
+  counts.map(matching => Batch { matching, total })
+}
+
+test "a burst that only breaks even is left out" {
+  expect in_batches(batches_of([(4, 7), (0, 5)])).bursts == []
+  expect in_batches(batches_of([(1, 2), (0, 5)]), Options { scale: 3.0 }).bursts == []
+}
+
+test "a batch that fits the level below just as well is left out, for counts of any size" {
+  factor = each(1, 1000, 1_000_000_000)
+  outline = in_batches(out_of(12 * factor, [12, 9, 7, 0, 0].map(count => count * factor)))
+  expect outline.levels == [1, 0, 0, 0, 0]
+  expect outline.bursts.map(burst => (burst.strength / F64(factor)).to_fixed(3)) == ["8.318"]
+}
+
+test "a choice that's only just better still wins" {
+  outline = in_batches(batches_of([(4, 7), (0, 5)]), Options { price: 0.999999 })
+  expect outline.levels == [1, 0] and outline.bursts[0].strength.to_fixed(3) == "0.693"
+  expect in_batches(out_of(12_000_000, [12_000_000, 9_000_001, 6_999_999, 0, 0])).levels
+    == [1, 1, 0, 0, 0]
+}
