@@ -28,3 +28,26 @@ test "a choice that's only just better still wins" {
   expect in_batches(out_of(12_000_000, [12_000_000, 9_000_001, 6_999_999, 0, 0])).levels
     == [1, 1, 0, 0, 0]
 }
+
+// The overall share is 1/3 and there are 2^14 batches. So each match gains ln 2 at level 1, each
+// other item loses as much, and the price of stepping up is `14 * price` matches.
+fn levels_in_long_stream(start: [Batch], price: Int) -> List<Int> {
+  matching = start.sum(batch => batch.matching)
+  rest = Batch { matching: 0, total: 3 * matching - start.sum(batch => batch.total) }
+  empty = List.filled((1 << 14) - start.size - 1, Batch { matching: 0, total: 0 })
+  in_batches(start + [rest] + empty, Options { price: F64(price) }).levels[..start.size]
+}
+
+test "rounding doesn't add up to break a tie, however many batches it takes" (drawn: u8) {
+  price = 1 + 4 * Int(drawn)
+  count = 14 * price
+  hits = List.filled(count, Batch { matching: 1, total: 1 })
+  expect levels_in_long_stream(hits, price).max() == 0
+  expect levels_in_long_stream(hits + [hits[0]], price).min() == 1
+
+  // A dip that costs as much as stepping up again isn't bridged.
+  misses = List.filled(count, Batch { matching: 0, total: 1 })
+  peak = [Batch { matching: count + 1, total: count + 1 }]
+  expect levels_in_long_stream(peak + misses + peak, price).sum() == 2
+  expect levels_in_long_stream(peak + misses[1..] + peak, price).min() == 1
+}
