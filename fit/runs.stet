@@ -10,12 +10,14 @@ pub type Hits = F64 where 0.0 <= it <= 2e19
 pub type Exposure = F64 where it >= 0.0 and it.is_finite()
 
 // How a level's log-likelihood differs from that of the level below. It gains `reward` for each
-// hit, and loses `penalty` for each unit of exposure.
-pub data Terms { reward: Reward, penalty: Penalty }
+// hit, and loses `penalty` for each unit of exposure. Rounding may be as much as `margin` times
+// those amounts. That can be left at 0 if no two choices of runs are ever exactly as good.
+pub data Terms { reward: Reward, penalty: Penalty, margin: Margin = 0.0 }
 
 // No finite number has a logarithm above 710.
 pub type Reward = F64 where 0.0 <= it <= 710.0
 pub type Penalty = F64 where it >= 0.0
+pub type Margin = F64 where 0.0 <= it <= 1.0
 
 // The cost of stepping up by one level. Stepping down is free.
 pub type Toll = F64 where it >= 0.0
@@ -48,6 +50,15 @@ pub fn Terms.gain(self, step: Step) -> F64 {
   step.hits * @reward - @loss(step)
 }
 
+// Returns the gain, less anything that rounding could have added, so that it can't win a tie. The
+// toll counts too, since the search takes each gain off a debt that may be as large.
+fn Terms.sure_gain(self, step: Step, toll: Toll) -> F64 {
+  claim result <= @gain(step)
+
+  if @margin == 0.0 { return @gain(step) }
+  @gain(step) - @margin * (step.hits * @reward + @loss(step) + toll)
+}
+
 fn Terms.loss(self, step: Step) -> F64 {
   claim result >= 0.0
 
@@ -72,7 +83,7 @@ pub spec fn is_fair_cut(steps: [Step], inside: Int, outside: Int) -> Bool {
 }
 
 // Returns the runs inside `bounds`, in order, that gain the most in all after each pays the toll.
-// Where it makes no difference, a step is left out.
+// Where it makes no difference, or less than the terms' margin, a step is left out.
 //
 // This is the Viterbi algorithm for two states. It only needs the difference between their costs,
 // and settles each run as it goes, so it has no table to trace back through.
@@ -111,18 +122,21 @@ pub fn best_runs(steps: [Step], bounds: Run, terms: Terms, toll: Toll) -> List<R
 
     // The step before `from` couldn't lower the toll, and the one before `to` gained something.
     invariant if from == at { debt == toll }
-    invariant if bounds.from < from == at { is_too_weak(terms.gain(steps[at - 1]), toll) }
+    invariant if bounds.from < from == at {
+      is_too_weak(terms.sure_gain(steps[at - 1], toll), toll)
+    }
+
     invariant if bounds.from < from < at { is_fair_cut(steps, from, from - 1) }
     invariant if from < to == at { debt == 0.0 }
     invariant if from < to < at { is_fair_cut(steps, to - 1, to) }
 
     proof if at > 0 {
-      gains_no_less(terms, steps[at - 1], steps[at])
-      gains_no_less(terms, steps[at], steps[at - 1])
-      less_is_too_weak(terms.gain(steps[at - 1]), terms.gain(steps[at]), toll)
+      gains_no_less(terms, steps[at - 1], steps[at], toll)
+      gains_no_less(terms, steps[at], steps[at - 1], toll)
+      less_is_too_weak(terms.sure_gain(steps[at - 1], toll), terms.sure_gain(steps[at], toll), toll)
     }
 
-    debt -= terms.gain(steps[at])
+    debt -= terms.sure_gain(steps[at], toll)
     if debt < 0.0 {
       to = at + 1
       debt = 0.0

@@ -6,6 +6,10 @@ import ./floats { huge_from, power, two_to_the_128 }
 import ./nesting { Span, is_outline, nest }
 import ./runs { Penalty, Step, Terms, Toll, reward_for }
 
+// A level's terms, a batch's gain and the toll take about 15 roundings in all, of 1.1e-16 each.
+// README.md gives this figure.
+const margin = 1e-14
+
 // True if the step could be that of a batch, whose counts are Ints.
 pub spec fn is_counted(step: Step) -> Bool {
   (step.hits == 0.0 or step.hits >= 1.0) and step.exposure <= 2e19
@@ -73,5 +77,5 @@ fn terms_at(level: Size, scale: F64, whole: Totals) -> Terms? {
   added = matching * (scale - 1.0)
   if not (0.0 < added <= others) { return none }
   penalty = Penalty.of(-(-added / others).log1p()) else panic("ln(x) is at most 0, for x up to 1")
-  Terms { reward: reward_for(scale), penalty }
+  Terms { reward: reward_for(scale), penalty, margin }
 }

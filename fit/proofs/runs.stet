@@ -2,8 +2,8 @@
 
 part of runs
 
-proof fn gains_no_less(terms: Terms, a: Step, b: Step) {
-  claim if is_no_worse(a, b) { terms.gain(a) >= terms.gain(b) }
+proof fn gains_no_less(terms: Terms, a: Step, b: Step, toll: Toll) {
+  claim if is_no_worse(a, b) { terms.sure_gain(a, toll) >= terms.sure_gain(b, toll) }
 
   if is_no_worse(a, b) {
     prove terms.loss(a) <= terms.loss(b)
