@@ -4,6 +4,7 @@
 
 import ./floats { huge_from, power, two_to_the_128 }
 import ./nesting { Span, is_outline, nest }
+import ./precise { Precise }
 import ./runs { Penalty, Step, Terms, Toll, reward_for }
 
 // A level's terms, a batch's gain and the toll take about 15 roundings in all, of 1.1e-16 each.
@@ -15,8 +16,11 @@ pub spec fn is_counted(step: Step) -> Bool {
   (step.hits == 0.0 or step.hits >= 1.0) and step.exposure <= 2e19
 }
 
+// A whole stream's matching items, and all its items. Its steps are too rounded to give these.
+pub data Share { matching: Precise, total: Precise }
+
 // Returns the spans of these batches' steps.
-pub fn spans_among(steps: [Step], scale: F64, toll: Toll) -> List<Span> {
+pub fn spans_among(steps: [Step], share: Share, scale: F64, toll: Toll) -> List<Span> {
   require scale > 1.0, scale.is_finite()
   proved require every step in steps { is_counted(step) }
 
@@ -27,7 +31,7 @@ pub fn spans_among(steps: [Step], scale: F64, toll: Toll) -> List<Span> {
   }
 
   whole = pooled(steps)
-  nest(steps, toll, proof_only(huge_from(scale)), level => terms_at(level, scale, whole))
+  nest(steps, toll, proof_only(huge_from(scale)), level => terms_at(level, scale, whole, share))
 }
 
 // The sums of a whole stream's steps.
@@ -58,7 +62,7 @@ fn pooled(steps: [Step]) -> Totals {
 //
 // At a share p, a batch has the log-likelihood hits * ln(p) + exposure * ln(1 - p), plus a term
 // that's the same at every level.
-fn terms_at(level: Size, scale: F64, whole: Totals) -> Terms? {
+fn terms_at(level: Size, scale: F64, whole: Totals, share: Share) -> Terms? {
   require level > 0, scale > 1.0, scale.is_finite()
 
   claim if is_in_range(whole) and level > huge_from(scale) { result is none }
@@ -76,6 +80,16 @@ fn terms_at(level: Size, scale: F64, whole: Totals) -> Terms? {
 
   added = matching * (scale - 1.0)
   if not (0.0 < added <= others) { return none }
-  penalty = Penalty.of(-(-added / others).log1p()) else panic("ln(x) is at most 0, for x up to 1")
-  Terms { reward: reward_for(scale), penalty, margin }
+  Terms { reward: reward_for(scale), penalty: penalty_at(level, scale, share), margin }
+}
+
+// Returns how much less likely an item is not to match than at the level below, as a logarithm.
+// If the level's share is near 1, what's left for the other items is a small difference between
+// large counts, and it has to be as accurate as the margin assumes.
+fn penalty_at(level: Size, scale: F64, share: Share) -> Penalty {
+  matching = share.matching.times_power(scale, level)
+  others = share.total.minus(matching)
+  if others <= 0.0 { return F64.infinity() }
+  added = matching.high * ((scale - 1.0) / scale)
+  Penalty.of((added / others).log1p()) else panic("ln(x) is at least 0, for x from 1 up")
 }

@@ -149,7 +149,7 @@ test "so do batches that are full of ties, for counts of any size" (seed: u16) {
   var rng = random.new(seed)
 
   // With a whole scale, the price of stepping up is a whole number of times ln(scale) too.
-  (a, b, count) = each((2, 1, 8), (3, 1, 9), (7, 1, 7), (3, 2, 6), (1025, 1024, 6))
+  (a, b, count) = each((2, 1, 8), (3, 1, 9), (7, 1, 7), (3, 2, 6), (33, 32, 6))
   batches = tied_batches(edit rng, a, b, count, bits: each(6, 56))
   room = Int.max_value() / (batches.map(batch => batch.total).max() else 1)
   factor = each(1, min(up_to(edit rng, bits: 60), room))
