@@ -56,6 +56,17 @@ test "a level's share may be exactly 1" {
   expect outline.bursts[0].strength.is_near(10.0 * F64(49).ln(), 1e-9)
 }
 
+test "it may be for counts that are too large for a float too" {
+  count = (1 << 55) + each(0..16)
+  batches = [Batch { matching: count, total: count }, Batch { matching: 0, total: 3 * count }]
+  expect in_batches(batches).levels == [2, 0]
+}
+
+test "or for a scale that's rounded up, as 1.8 is" {
+  batches = [Batch { matching: 5, total: 5 }, Batch { matching: 0, total: 4 }]
+  expect in_batches(batches, Options { scale: 1.8 }).levels == [1, 0]
+}
+
 test "a common key needs a smaller scale" {
   batches = out_of(100, [50, 50, 95, 95, 50, 50])
   expect in_batches(batches).bursts == []
