@@ -79,17 +79,17 @@ fn terms_at(level: Size, scale: F64, whole: Totals, share: Share) -> Terms? {
   }
 
   added = matching * (scale - 1.0)
-  if not (0.0 < added <= others) { return none }
-  Terms { reward: reward_for(scale), penalty: penalty_at(level, scale, share), margin }
-}
+  if not (added > 0.0 and others >= 0.0) { return none }
 
-// Returns how much less likely an item is not to match than at the level below, as a logarithm.
-// If the level's share is near 1, what's left for the other items is a small difference between
-// large counts, and it has to be as accurate as the margin assumes.
-fn penalty_at(level: Size, scale: F64, share: Share) -> Penalty {
-  matching = share.matching.times_power(scale, level)
-  others = share.total.minus(matching)
-  if others <= 0.0 { return F64.infinity() }
-  added = matching.high * ((scale - 1.0) / scale)
-  Penalty.of((added / others).log1p()) else panic("ln(x) is at least 0, for x from 1 up")
+  // If this level's share is near 1, what it leaves for the other items is a small difference
+  // between large counts, and has to be as accurate as the margin assumes.
+  expected = share.matching.times_power(scale, level)
+  left = share.total.minus(expected)
+
+  // Rounding has to be allowed for too, or 5/9 would be over 1 when it's scaled by the float 1.8.
+  if not (left >= 0.0 or added <= others) { return none }
+  odds = if left > 0.0 { expected.high / left } else { F64.infinity() }
+  penalty = Penalty.of((odds * ((scale - 1.0) / scale)).log1p())
+    else panic("ln(x) is at least 0, for x from 1 up")
+  Terms { reward: reward_for(scale), penalty, margin }
 }
