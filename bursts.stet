@@ -11,7 +11,6 @@ import ./fit/activity
 import ./fit/floats { huge_from, to_float }
 import ./fit/gaps
 import ./fit/nesting
-import ./fit/precise { Precise }
 import ./fit/runs { Step, Toll }
 import ./fit/shares
 import ./fit/timeline { Place, Segment, Timeline }
@@ -474,12 +473,9 @@ pub fn in_batches(batches: [Batch], options: Options = Options {}) -> Outline fa
   spans = if has_one_share(batches) {
     List<nesting.Span>()
   } else {
-    share = shares.Share {
-      matching: Precise.of(batches.sum(batch => i128(batch.matching))),
-      total: Precise.of(batches.sum(batch => i128(batch.total))),
-    }
-
-    shares.spans_among(steps, share, options.scale, toll_for(steps.size, options.price))
+    hits = batches.sum(batch => i128(batch.matching))
+    exposure = batches.sum(batch => i128(batch.total - batch.matching))
+    shares.spans_among(steps, hits, exposure, options.scale, toll_for(steps.size, options.price))
   }
 
   bursts = spans.map(span => Burst {

@@ -15,7 +15,7 @@ pub fn wide_to_float(n: i128) -> F64 {
   require 0 <= n <= i128(1) << 112
 
   claim 0.0 <= result <= 1e34
-  claim if n > 0 { result >= 1.0 }
+  claim if n == 0 { result == 0.0 } else { result >= 1.0 }
 
   high = Size(n / (i128(1) << 64))
   F64(high) * 18_446_744_073_709_551_616.0 + to_float(u64.wrap(n))

@@ -2,7 +2,7 @@
 // and each level's share is `scale` times that of the one below. A step's hits are its matching
 // items, and its exposure is its other items.
 
-import ./floats { huge_from, power, two_to_the_128 }
+import ./floats { huge_from, power, two_to_the_128, wide_to_float }
 import ./nesting { Span, is_outline, nest }
 import ./precise { Precise }
 import ./runs { Penalty, Step, Terms, Toll, reward_for }
@@ -11,18 +11,18 @@ import ./runs { Penalty, Step, Terms, Toll, reward_for }
 // README.md gives this figure.
 const margin = 1e-14
 
-// True if the step could be that of a batch, whose counts are Ints.
-pub spec fn is_counted(step: Step) -> Bool {
-  (step.hits == 0.0 or step.hits >= 1.0) and step.exposure <= 2e19
-}
+// A sum of one count from each batch.
+pub type Count = i128 where 0 <= it <= i128(1) << 112
 
-// A whole stream's matching items, and all its items. Its steps are too rounded to give these.
-pub data Share { matching: Precise, total: Precise }
-
-// Returns the spans of these batches' steps.
-pub fn spans_among(steps: [Step], share: Share, scale: F64, toll: Toll) -> List<Span> {
+// Returns the spans of these batches' steps. `hits` and `exposure` are their exact sums.
+pub fn spans_among(
+  steps: [Step],
+  hits: Count,
+  exposure: Count,
+  scale: F64,
+  toll: Toll,
+) -> List<Span> {
   require scale > 1.0, scale.is_finite()
-  proved require every step in steps { is_counted(step) }
 
   claim is_outline(result, steps.size, toll)
   claim every span in result { span.level <= huge_from(scale) }
@@ -30,39 +30,33 @@ pub fn spans_among(steps: [Step], share: Share, scale: F64, toll: Toll) -> List<
     steps[span.from].hits > 0.0 and steps[span.to - 1].hits > 0.0
   }
 
-  whole = pooled(steps)
-  nest(steps, toll, proof_only(huge_from(scale)), level => terms_at(level, scale, whole, share))
+  whole = totals_of(hits, exposure)
+  nest(steps, toll, proof_only(huge_from(scale)), level => terms_at(level, scale, whole))
 }
 
-// The sums of a whole stream's steps.
-data Totals { hits: F64, exposure: F64 }
+// The sums of a whole stream's steps, and then its matching items and all its items, unrounded.
+data Totals { hits: F64, exposure: F64, matching: Precise, items: Precise }
 
 spec fn is_in_range(whole: Totals) -> Bool {
   (whole.hits == 0.0 or 1.0 <= whole.hits <= 1e36) and 0.0 <= whole.exposure <= 1e36
 }
 
-fn pooled(steps: [Step]) -> Totals {
-  proved require every step in steps { is_counted(step) }
-
+fn totals_of(hits: Count, exposure: Count) -> Totals {
   claim is_in_range(result)
 
-  var whole = Totals { hits: 0.0, exposure: 0.0 }
-  for step in steps {
-    // One more batch is too small to change a sum of 1e36.
-    invariant is_in_range(whole)
-
-    whole.hits += step.hits
-    whole.exposure += step.exposure
+  Totals {
+    hits: wide_to_float(hits),
+    exposure: wide_to_float(exposure),
+    matching: Precise.of(hits),
+    items: Precise.of(hits + exposure),
   }
-
-  whole
 }
 
 // Returns none if the level's share would be over 1, or if nothing matches at all.
 //
 // At a share p, a batch has the log-likelihood hits * ln(p) + exposure * ln(1 - p), plus a term
 // that's the same at every level.
-fn terms_at(level: Size, scale: F64, whole: Totals, share: Share) -> Terms? {
+fn terms_at(level: Size, scale: F64, whole: Totals) -> Terms? {
   require level > 0, scale > 1.0, scale.is_finite()
 
   claim if is_in_range(whole) and level > huge_from(scale) { result is none }
@@ -83,8 +77,8 @@ fn terms_at(level: Size, scale: F64, whole: Totals, share: Share) -> Terms? {
 
   // If this level's share is near 1, what it leaves for the other items is a small difference
   // between large counts, and has to be as accurate as the margin assumes.
-  expected = share.matching.times_power(scale, level)
-  left = share.total.minus(expected)
+  expected = whole.matching.times_power(scale, level)
+  left = whole.items.minus(expected)
 
   // Rounding has to be allowed for too, or 5/9 would be over 1 when it's scaled by the float 1.8.
   if not (left >= 0.0 or added <= others) { return none }
