@@ -560,11 +560,28 @@ pub fn rank<K: Key + Copy + Owned>(outlines: Map<K, Outline>, level: Size = 1) -
 
   var ranking = List<Ranked<K>>()
   for key, outline in outlines {
+    // It's spelled out so that an importer's release doesn't have to search for it.
+    invariant every entry in ranking { entry.burst.strength > 0.0 }
+
     at_level = outline.bursts.filter(burst => burst.level == level)
     ranking.append(at_level.map(burst => Ranked { key, burst }))
   }
 
+  strongest_first(ranking)
+}
+
+fn strongest_first<K: Owned>(take ranking: List<Ranked<K>>) -> List<Ranked<K>> {
+  proved require every entry in ranking { entry.burst.strength > 0.0 }
+
+  claim is_permutation(result, old ranking)
+  claim every j in 0..result.size {
+    every i in 0..j { result[i].burst.strength >= result[j].burst.strength }
+  }
+
   ranking.sort_by(entry => -entry.burst.strength)
+
+  // An importer's release doesn't find the order without this step.
+  prove every entry in ranking { entry.burst.strength > 0.0 }
   ranking
 }
 

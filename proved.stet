@@ -1,6 +1,7 @@
 // Laws about the package's calls. This file has no "pub module" line, so users can't import it.
 import ./bursts {
-  Background, Burst, Options, in_times, in_times_against, is_in_units, offsets_from_earliest,
+  Background, Burst, Options, Outline, in_times, in_times_against, is_in_units,
+  offsets_from_earliest,
 }
 import ./fit/floats { halvings, huge_from }
 
@@ -28,30 +29,35 @@ pub proof fn shifting_keeps_the_bursts(times: [Int], shifted: [Int], shift: Int,
     }
   }
 
+  // It holds with a unit of 1, and any other unit only rounds that answer.
+  shifting_keeps_exact_bursts(times, shifted, shift, Options { ..options, unit: 1 })
+  a_unit_only_rounds(times, options)
+  a_unit_only_rounds(shifted, options)
+}
+
+// True if the outlines only differ in their bursts' starts and ends.
+spec fn is_moved(after: Outline, before: Outline) -> Bool {
+  after.order == before.order
+    and after.levels == before.levels
+    and after.bursts.size == before.bursts.size
+    and every at, burst in after.bursts {
+      identical(burst, Burst { ..before.bursts[at], start: burst.start, end: burst.end })
+    }
+}
+
+proof fn shifting_keeps_exact_bursts(times: [Int], shifted: [Int], shift: Int, exact: Options) {
+  require exact.unit == 1, shifted.size == times.size
+  require every at in 0..times.size { shifted[at] == times[at] + shift }
+
+  claim if in_times(times, exact) returns before {
+    if in_times(shifted, exact) returns after { is_moved(after, before) }
+  }
+
   prove if times.min() is some(earliest) {
     shifted.min() is some(moved) and moved == earliest + shift
   }
 
   prove offsets_from_earliest(shifted) == offsets_from_earliest(times)
-
-  // It holds with a unit of 1, and any other unit only rounds that answer.
-  spec exact = Options { ..options, unit: 1 }
-  prove if in_times(times, exact) returns before {
-    if in_times(shifted, exact) returns after {
-      after.order == before.order
-        and after.bursts.size == before.bursts.size
-        and every at in 0..before.bursts.size {
-          identical(after.bursts[at], Burst {
-            ..before.bursts[at],
-            start: after.bursts[at].start,
-            end: after.bursts[at].end,
-          })
-        }
-    }
-  }
-
-  a_unit_only_rounds(times, options)
-  a_unit_only_rounds(shifted, options)
 }
 
 // A unit rounds each burst's start and end, and changes nothing else.
@@ -118,6 +124,26 @@ pub proof fn idle_time_never_matters(
     }
   }
 
+  // It holds with a unit of 1, and any other unit only rounds that answer.
+  idle_time_keeps_exact_bursts(times, a, moved, b, Options { ..options, unit: 1 })
+  a_unit_only_rounds_against(times, a, options)
+  a_unit_only_rounds_against(moved, b, options)
+}
+
+proof fn idle_time_keeps_exact_bursts(
+  times: [Int],
+  a: Background,
+  moved: [Int],
+  b: Background,
+  exact: Options,
+) {
+  require exact.unit == 1, has_same_activity(a, b), moved.size == times.size
+  require every at in 0..times.size { is_moved_to_match(times[at], a, moved[at], b) }
+
+  claim if in_times_against(times, a, exact) returns before {
+    if in_times_against(moved, b, exact) returns after { is_moved(after, before) }
+  }
+
   same_segments(a, b, a.periods.size)
   prove a.timeline.segments == b.timeline.segments
   prove identical(a.timeline, b.timeline)
@@ -132,22 +158,6 @@ pub proof fn idle_time_never_matters(
   prove if a.places_of(times) returns before {
     if b.places_of(moved) returns after { after == before }
   }
-
-  // It holds with a unit of 1, and any other unit only rounds that answer.
-  spec exact = Options { ..options, unit: 1 }
-  prove if in_times_against(times, a, exact) returns before {
-    if in_times_against(moved, b, exact) returns after {
-      after.order == before.order
-        and after.levels == before.levels
-        and after.bursts.size == before.bursts.size
-        and every at, burst in after.bursts {
-          identical(burst, Burst { ..before.bursts[at], start: burst.start, end: burst.end })
-        }
-    }
-  }
-
-  a_unit_only_rounds_against(times, a, options)
-  a_unit_only_rounds_against(moved, b, options)
 }
 
 proof fn same_segments(a: Background, b: Background, count: Int) {

@@ -117,7 +117,7 @@ pub fn best_runs(steps: [Step], bounds: Run, terms: Terms, toll: Toll) -> List<R
     invariant every run in runs { bounds.from <= run.from < run.to < from }
     invariant every run in runs { is_fair_cut(steps, run.to - 1, run.to) }
     invariant if from < at { terms.gain(steps[from]) > 0.0 }
-    invariant if from < to { terms.gain(steps[to - 1]) > 0.0 }
+    invariant if from < to { terms.sure_gain(steps[to - 1], toll) > 0.0 }
     invariant 0.0 <= debt <= toll
 
     // The step before `from` couldn't lower the toll, and the one before `to` gained something.
