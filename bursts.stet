@@ -524,6 +524,11 @@ MixedScales is Shown {
 pub fn rank<K: Key + Copy + Owned>(outlines: Map<K, Outline>, level: Size = 1) -> List<Ranked<K>>
     fails MixedScales {
   spec entries = outlines.entry_list()
+  spec listed = entries.flat_map(each => {
+    each.value.bursts
+      .filter(burst => burst.level == level)
+      .map(burst => Ranked { key: each.key, burst })
+  })
 
   claim terminates
 
@@ -545,13 +550,7 @@ pub fn rank<K: Key + Copy + Owned>(outlines: Map<K, Outline>, level: Size = 1) -
     }
   }
 
-  claim if succeeds {
-    is_permutation(result, entries.flat_map(each => {
-      each.value.bursts
-        .filter(burst => burst.level == level)
-        .map(burst => Ranked { key: each.key, burst })
-    }))
-  }
+  claim if succeeds { is_permutation(result, listed) }
 
   scales = outlines.map((_, outline) => outline.scale)
   if scales.find_where(scale => scale != scales[0]) is some(position) {
@@ -567,6 +566,8 @@ pub fn rank<K: Key + Copy + Owned>(outlines: Map<K, Outline>, level: Size = 1) -
     ranking.append(at_level.map(burst => Ranked { key, burst }))
   }
 
+  // An importer's release has a long search without this step.
+  prove identical(ranking, listed)
   strongest_first(ranking)
 }
 
