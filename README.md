@@ -123,6 +123,7 @@ Pass them as `bursts.Options { price: 1.5 }`. Check a number from outside with `
 - **Without a background, a stream is measured against itself,** from its first event to its last. A word that's used steadily for one hour, and never again, has no burst in its times. For keys that come and go, use a background or batches. A single period is enough to say what was watched.
 - **Against a background, the stretches before the first event and after the last count too.** For m events, level 0's mean gap is all the activity over m + 1. Those two stretches are never in a burst, and have no entry in `levels`. So events that are even only by the clock, or only for a while, can be a burst. A burst's start and end come from its events' real times, and it may reach across time with no activity.
 - **No level's share of a batch is over 100%.** A key whose overall share times the scale is over 100% has no bursts, whatever its batches are, and one that's close to that only has them where nearly everything matches. If about half of all the items match, or more, use a scale below 2. Keys that are ranked together all need that same scale.
+- **A tie goes to the lower level.** A batch that fits two levels equally well gets the lower one, and a burst that only breaks even is left out. Choices that are too close to tell apart through rounding may count as tied. The margin is about 1e-14, and less than 2e-14, of what's at stake. To get that, add up `matching * ln(scale) + others * ln((1 - p) / (1 - p * scale))` and the price of stepping up, for each batch that the higher choice raises, and each level that it raises it by. Here `others` is the batch's items that don't match, and p is the share of the level below. For a batch of a billion items, it's typically about 1e-5, in the units of a strength. Gaps never tie exactly, and have no margin.
 - **Size.** Two million shuffled times take about 0.2 s and 110 MB. Apart from the sort, time grows with the number of items times the levels that they reach. Against a background, each event also takes one binary search of the periods. 20,000 keys of 100 events take about 0.15 s against 1,440 periods, and 0.6 s against 525,600.
 
 ## What's proved
@@ -134,7 +135,7 @@ An outline:
 - A burst has all the events from its first to its last, and no others, and they all lie from its start to its end. It never splits simultaneous events.
 - `outline.order` has every item once, by time, with simultaneous events in the order that you gave.
 - `levels` and `bursts` agree. Each gap or batch has the level of the highest burst that it's in, or else 0, and those on either side of a burst are at a lower level than it is.
-- A burst's strength is a finite number above 0, and is more than the price of stepping up. The search checks each burst against that price, and leaves out one that only breaks even.
+- A burst's strength is a finite number above 0, and is more than the price of stepping up. That compares the two as they're rounded, and the search checks it for each burst. Leaving out one that exactly breaks even is only tested.
 - A burst of batches never starts or ends with one in which nothing matches, such as an empty one.
 
 Starts and ends:
@@ -167,10 +168,11 @@ The prover can't follow logarithms, so the few facts that the proofs need about 
 ## What's only tested
 - The levels cost the least that any could, and the bursts and their strengths follow from them. They're compared with a plain version of the paper's search, to within 1e-7, on up to 400 gaps or batches. So a strength's exact value is only tested too.
 - Against a background, the same goes for the gaps' lengths, which that version works out in exact fractions, for times and activities up to the limits of 64 bits.
+- Ties among batches go to the lower level, and a better choice only loses within the margin above. The levels are compared with a search to 256 binary places, on short streams with counts up to the limit of 64 bits. Ties that take thousands of batches are tested too.
 - Events that are evenly spaced in activity produce no bursts, even at a price of 0, for scales from 1.01 up. That's when all the gaps are equal, and neither end stretch is longer than a gap.
 - A search's time grows far more slowly than its background. test/large.stet times one of a day and one of a year.
 - `items` doesn't search the outline. test/large.stet times it on a million bursts.
-- A burst of batches starts and ends with one whose share is above that of the whole stream. That's tested for scales from 1.01 up. Very near 1, rounding can outweigh the difference between two levels. That's within about 1e-15 of 1, or about 1e-16 for each batch if the counts add up to more than 2^53.
+- A burst of batches starts and ends with one whose share is above that of the whole stream. That's tested for scales from 1.01 up.
 - Without a background, spreading simultaneous events adds no time to a stream, and a burst's events come faster than the whole stream's. The same number of events in every tick produces no bursts, even at a price of 0.
 - How often chance alone makes a burst, at the figures given for `price`. test/chance.stet measures them on 100,000 streams of each size.
 - Ties in a ranking keep their order, and a unit doesn't change a ranking's order.

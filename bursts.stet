@@ -469,7 +469,7 @@ pub fn in_batches(batches: [Batch], options: Options = Options {}) -> Outline fa
     exposure: to_float(u64(batch.total - batch.matching)),
   })
 
-  // With a scale very near 1, the search's rounding could set equal shares apart.
+  // Equal shares are compared exactly, so that their having no bursts doesn't rest on any rounding.
   spans = if has_one_share(batches) {
     List<nesting.Span>()
   } else {
