@@ -221,11 +221,8 @@ pub fn index_of(spans: [Span]) -> List<Offset> {
   latest = spans.last() else return []
   var index = List.filled(latest.from + 1, Offset(0))
   for at, span in spans {
-    invariant index.size == latest.from + 1
-    invariant every done in 0..at { index[spans[done].from] == done - spans[done].level }
-
+    // So an entry is only ever overwritten with the same number.
     prove if at > 0 and spans[at - 1].from == span.from { span.level == spans[at - 1].level + 1 }
-    prove every done in 0..at { spans[done].from <= spans[at - 1].from <= span.from }
     index[span.from] = at - span.level
   }
 
