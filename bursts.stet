@@ -386,19 +386,8 @@ fn Outline.in_units(take self, unit: Unit) -> Outline {
     end: units.rounded_end(burst.end, starts, unit),
   })
 
-  prove is_permutation(ends, @bursts.map(burst => burst.end))
-  prove every burst in @bursts { starts.has(burst.start) and ends.has(burst.end) }
-  prove every end in ends {
-    any burst in @bursts { burst.end == end }
-  }
-
-  prove every start in starts {
-    any burst in @bursts { burst.start == start }
-  }
-
-  prove every at, burst in @bursts { starts[at] == burst.start }
-  prove every at, burst in @bursts { bursts[at].start == start_in_units(burst, @bursts, unit) }
-  prove every at, burst in @bursts { bursts[at].end == end_in_units(burst, @bursts, unit) }
+  proof each_start_is_rounded(bursts, @bursts, ends, unit)
+  proof each_end_is_rounded(bursts, @bursts, starts, unit)
   prove every i, a in @bursts {
     every j, b in @bursts {
       (if is_inside(b, a) { is_inside(bursts[j], bursts[i]) })

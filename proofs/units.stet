@@ -19,3 +19,40 @@ proof fn rounding_keeps_order(a: Burst, b: Burst, bursts: [Burst], unit: Unit) {
     end_in_units(a, bursts, unit) < start_in_units(b, bursts, unit)
   }
 }
+
+// Looking among the sorted ends, or the starts, is the same as looking among the bursts. As lemmas,
+// these don't have an outline's claims in the way, so an importer's release proves them sooner.
+proof fn each_start_is_rounded(rounded: [Burst], bursts: [Burst], ends: [Int], unit: Unit) {
+  require rounded.size == bursts.size, is_permutation(ends, bursts.map(burst => burst.end))
+  require every at, burst in bursts {
+    rounded[at].start
+      == if any end in ends { units.opening(burst.start, unit) <= end < burst.start } {
+        burst.start
+      } else {
+        units.opening(burst.start, unit)
+      }
+  }
+
+  claim every at, burst in bursts { rounded[at].start == start_in_units(burst, bursts, unit) }
+
+  prove every burst in bursts { ends.has(burst.end) }
+  prove every end in ends {
+    any burst in bursts { burst.end == end }
+  }
+}
+
+proof fn each_end_is_rounded(rounded: [Burst], bursts: [Burst], starts: [Int], unit: Unit) {
+  require rounded.size == bursts.size, starts == bursts.map(burst => burst.start)
+  require every at, burst in bursts {
+    rounded[at].end
+      == if any start in starts { burst.end < start <= units.closing(burst.end, unit) } {
+        burst.end
+      } else {
+        units.closing(burst.end, unit)
+      }
+  }
+
+  claim every at, burst in bursts { rounded[at].end == end_in_units(burst, bursts, unit) }
+
+  prove every at, burst in bursts { starts[at] == burst.start }
+}
