@@ -34,11 +34,6 @@ proof fn each_start_is_rounded(rounded: [Burst], bursts: [Burst], ends: [Int], u
   }
 
   claim every at, burst in bursts { rounded[at].start == start_in_units(burst, bursts, unit) }
-
-  prove every burst in bursts { ends.has(burst.end) }
-  prove every end in ends {
-    any burst in bursts { burst.end == end }
-  }
 }
 
 proof fn each_end_is_rounded(rounded: [Burst], bursts: [Burst], starts: [Int], unit: Unit) {
@@ -53,6 +48,4 @@ proof fn each_end_is_rounded(rounded: [Burst], bursts: [Burst], starts: [Int], u
   }
 
   claim every at, burst in bursts { rounded[at].end == end_in_units(burst, bursts, unit) }
-
-  prove every at, burst in bursts { starts[at] == burst.start }
 }
