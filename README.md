@@ -177,5 +177,5 @@ The prover can't follow logarithms, so the few facts that the proofs need about 
 - How often chance alone makes a burst, at the figures given for `price`. test/chance.stet measures them on 100,000 streams of each size.
 - Ties in a ranking keep their order, and a unit doesn't change a ranking's order.
 - Batches ignore the unit.
-- A program that imports the package can be released. Its release proves some of the claims again, and test/importer.sh tries that with the examples above.
+- A program that imports the package can be released. Its release proves some of the claims again, and test/importer.sh tries that with every call. slow/readme.sh tries it with the examples above.
 - A library that imports the package can be released for Python, Rust, Go, C and JavaScript, with the options or a unit in the calls that it exports. test/exporter.sh tries that.

@@ -1,6 +1,6 @@
 #!/bin/sh
-# Adds the package to a new program, as README.md says to, and releases that program: first as each
-# of the README's examples, and then as one that relies on the claims of every call.
+# Adds the package to a new program, as README.md says to, and releases that program, which relies
+# on the claims of every call. slow/readme.sh does the same for the README's examples.
 #
 # A user's release proves the package's claims again, and can refuse one that `stet prove` accepts
 # here. So only a program outside this project shows that the package can be used.
@@ -16,21 +16,6 @@ export STET_CACHE="$work/cache"
 stet new "$work/user" tool empty
 cd "$work/user"
 stet add "$package" local/bursts
-
-# Prints README.md's code block number $2, of those in the language $1.
-readme_block() {
-  awk -v opening="\`\`\`$1" -v wanted="$2" '
-    /^```/ { is_inside = $0 == opening && ++seen == wanted; next }
-    is_inside
-  ' "$package/README.md"
-}
-
-for example in $(seq "$(grep -c '^```stet$' "$package/README.md")"); do
-  readme_block stet "$example" > src/main.stet
-  stet release
-  out/main > "$work/printed"
-  readme_block text "$example" | diff - "$work/printed"
-done
 
 # This user has its own type of key, and allows no guard in its code.
 cat > src/main.stet <<'END'
