@@ -4,16 +4,7 @@ import bursts {
 }
 import random
 import ./drawn { Stream, random_options, random_stream, up_to }
-
-// Each period is (start, end, activity).
-fn background_of(periods: [(Int, Int, Int)]) -> Background {
-  Background.new(periods.map(((start, end, activity)) => Period { start, end, activity }))
-}
-
-// Returns `count` times, `gap` apart.
-fn steady(start: Int, gap: Int, count: Size) -> List<Int> {
-  List.filled_by(count, at => start + at * gap)
-}
+import ./helpers { background_of, expect_all_events, steady }
 
 fn summary(outline: Outline) -> List<Text> {
   outline.bursts.map(burst => {
@@ -121,7 +112,7 @@ test "keys are ranked against one background" {
   }) == ["new: 500 to 550, 3.416", "old: 3000 to 3040, 2.715"]
 }
 
-fn outline_of(stream: Stream, options: Options) -> Outline {
+fn search(stream: Stream, options: Options) -> Outline {
   in_times_against(stream.times, Background.new(stream.periods), options)
 }
 
@@ -152,8 +143,8 @@ test "neither idle time nor a shift changes anything but the bursts' times" (see
   moved = with_other_idle_time(stream, each(Int.min_value(), 0), edit rng)
   options = random_options(edit rng)
 
-  before = outline_of(stream, options)
-  after = outline_of(moved, options)
+  before = search(stream, options)
+  after = search(moved, options)
   expect after.order == before.order and after.levels == before.levels
   expect after.bursts == before.bursts.map(burst => Burst {
     ..burst,
@@ -165,12 +156,8 @@ test "neither idle time nor a shift changes anything but the bursts' times" (see
 test "a burst has every event from its start to its end, whatever the background" (seed: u16) {
   var rng = random.new(seed)
   stream = random_stream(edit rng, bits: each(2, 59))
-  outline = outline_of(stream, Options { scale: each(1.1, 2.0), price: each(0.0, 0.3) })
-  for burst in outline.bursts {
-    for at, time in stream.times {
-      expect outline.items(burst).has(at) == (burst.start <= time <= burst.end)
-    }
-  }
+  options = Options { scale: each(1.1, 2.0), price: each(0.0, 0.3) }
+  expect_all_events(search(stream, options), stream.times)
 }
 
 test "two events can be a burst, even in one tick" {

@@ -1,8 +1,5 @@
 import bursts { Batch, InvalidBatch, Options, Outline, in_batches }
-
-fn out_of(total: Int, counts: [Int]) -> List<Batch> {
-  counts.map(matching => Batch { matching, total })
-}
+import ./helpers { batches_of, out_of }
 
 test "a peak is found inside a surge" {
   outline = in_batches(out_of(1000, [5, 5, 5, 5, 5, 60, 130, 60, 5, 5, 5, 5]))
@@ -19,11 +16,7 @@ test "a busy batch with the usual share isn't a burst" {
 }
 
 test "nor is it among batches whose shares differ a little" {
-  batches = [(9, 200), (11, 200), (5000, 100_000), (10, 200)].map(((matching, total)) => Batch {
-    matching,
-    total,
-  })
-
+  batches = batches_of([(9, 200), (11, 200), (5000, 100_000), (10, 200)])
   expect in_batches(batches, Options { price: 0.0 }).bursts == []
 }
 

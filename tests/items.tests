@@ -6,12 +6,7 @@ import bursts {
 }
 import random
 import ./drawn { random_stream, random_unit }
-
-const peak = [
-  0, 100, 200, 300, 310, 320, 330, 331, 332, 333, 334, 335, 336, 346, 356, 366, 500, 600,
-]
-
-const clump = [0, 100, 101, 102, 103, 104, 200]
+import ./helpers { clump, peak }
 
 test "another key's burst is refused, whether or not its positions fit" {
   (a, b) = (in_times(peak), in_times(clump))

@@ -1,17 +1,15 @@
 import bursts {
-  Background, Batch, MixedScales, Options, Outline, Period, in_batches, in_times, in_times_against,
-  rank,
+  Background, MixedScales, Options, Outline, Period, in_batches, in_times, in_times_against, rank,
 }
+import ./helpers { clump, out_of }
 
-fn outline_of(counts: [Int]) -> Outline {
-  in_batches(counts.map(matching => Batch { matching, total: 1000 }))
-}
+fn per_thousand(counts: [Int]) -> Outline { in_batches(out_of(1000, counts)) }
 
 fn news() -> Map<Text, Outline> {
   Map.of_pairs([
-    ("frost", outline_of([40, 1, 1, 1, 1, 1, 1, 90])),
-    ("rain", outline_of([50, 50, 50, 50, 50, 50, 50, 50])),
-    ("flood", outline_of([1, 1, 1, 60, 1, 1, 1, 1])),
+    ("frost", per_thousand([40, 1, 1, 1, 1, 1, 1, 90])),
+    ("rain", per_thousand([50, 50, 50, 50, 50, 50, 50, 50])),
+    ("flood", per_thousand([1, 1, 1, 60, 1, 1, 1, 1])),
   ])
 }
 
@@ -28,7 +26,7 @@ test "a higher level ranks the peaks" {
 }
 
 test "ties keep the map's order, and then time order" {
-  twins = outline_of([50, 0, 0, 0, 0, 50])
+  twins = per_thousand([50, 0, 0, 0, 0, 50])
   ranking = rank(Map.of_pairs([(9, twins), (2, twins)]))
   expect ranking.map(entry => (entry.key, entry.burst.start)) == [(9, 0), (9, 5), (2, 0), (2, 5)]
 }
@@ -37,7 +35,9 @@ expect rank(Map<Text, Outline>()).is_empty()
 
 test "a ranking has each burst of its level once, in order" (streams: List<List<u8>>) {
   var outlines = Map<Int, Outline>()
-  for key, counts in streams { outlines[key] = outline_of(counts.map(count => Int(count))) }
+  for key, counts in streams {
+    outlines[key] = per_thousand(counts.map(count => Int(count)))
+  }
 
   ranking = rank(outlines)
   expect ranking.map(entry => entry.burst.strength).reversed().is_sorted()
@@ -53,7 +53,7 @@ test "ties keep their order in a long ranking too" (picks: List<u8>) {
   var outlines = Map<Int, Outline>()
   for at, pick in picks {
     peak = 50 + Int(pick % 3)
-    outlines[-at] = outline_of([peak, 0, 0, 0, 0, peak])
+    outlines[-at] = per_thousand([peak, 0, 0, 0, 0, peak])
   }
 
   ranking = rank(outlines)
@@ -69,12 +69,10 @@ fn weather(frost: Options, rain: Options, flood: Options) -> Map<Text, Outline> 
     ("flood", [0, 1, 40, 2], flood),
   ]
 
-  Map.of(words, ((word, weeks, options)) => {
-    (Text(word), in_batches(weeks.map(matching => Batch { matching, total: 200 }), options))
-  })
+  Map.of(words, ((word, weeks, options)) => (Text(word), in_batches(out_of(200, weeks), options)))
 }
 
-fn strengths(outlines: Map<Text, Outline>) -> List<Text> {
+fn ranked_strengths(outlines: Map<Text, Outline>) -> List<Text> {
   rank(outlines).map(entry => "{entry.key} {entry.burst.strength.to_fixed(3)}")
 }
 
@@ -88,25 +86,20 @@ test "a key with another scale is refused, even if it has no bursts" {
 
 test "keys with one scale are ranked, whatever their prices" {
   (usual, low) = (Options {}, Options { scale: 1.5 })
-  expect strengths(weather(low, low, low)) == ["flood 11.609", "frost 2.313"]
-  expect strengths(weather(usual, usual, Options { price: 2.0 })) == ["flood 18.369", "frost 3.557"]
+  expect ranked_strengths(weather(low, low, low)) == ["flood 11.609", "frost 2.313"]
+  expect ranked_strengths(weather(usual, usual, Options { price: 2.0 }))
+    == ["flood 18.369", "frost 3.557"]
 }
 
 test "units, backgrounds and kinds of search may differ, but no kind's scale may" {
-  times = [0, 100, 101, 102, 103, 104, 200]
   watched = Background.new([Period { start: 0, end: 999, activity: 1 }])
   odd = each(0..3)
   scales = List.filled_by(3, at => bursts.Scale(if at == odd { 3.0 } else { 2.0 }))
   var outlines = Map<Int, Outline>.of_pairs([
     (9, in_times([])),
-    (0, in_times(times, Options { scale: scales[0], unit: 60 })),
-    (1, in_times_against(times, watched, Options { scale: scales[1], unit: 7 })),
-    (
-      2,
-      in_batches([0, 0, 50].map(matching => Batch { matching, total: 100 }), Options {
-        scale: scales[2],
-      }),
-    ),
+    (0, in_times(clump, Options { scale: scales[0], unit: 60 })),
+    (1, in_times_against(clump, watched, Options { scale: scales[1], unit: 7 })),
+    (2, in_batches(out_of(100, [0, 0, 50]), Options { scale: scales[2] })),
   ])
 
   expect rank(outlines) fails MixedScales { position: odd + 1 }

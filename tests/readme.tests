@@ -2,10 +2,10 @@
 import bursts {
   Background, Batch, Options, Outline, Period, in_batches, in_times, in_times_against, rank,
 }
+import ./helpers { peak }
 
 test "the outline of event times" {
-  times = [0, 100, 200, 300, 310, 320, 330, 331, 332, 333, 334, 335, 336, 346, 356, 366, 500, 600]
-  outline = in_times(times)
+  outline = in_times(peak)
   expect outline.bursts.map(
     burst => "{burst.level}: {burst.start} to {burst.end}, {outline.items(burst).size}"
   ) == ["1: 300 to 366, 13", "2: 300 to 366, 13", "3: 330 to 336, 7"]

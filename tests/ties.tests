@@ -1,14 +1,7 @@
 // Where two choices of levels for batches are exactly as good, the lower one wins.
 
 import bursts { Batch, Options, in_batches }
-
-fn batches_of(counts: [(Int, Int)]) -> List<Batch> {
-  counts.map(((matching, total)) => Batch { matching, total })
-}
-
-fn out_of(total: Int, counts: [Int]) -> List<Batch> {
-  counts.map(matching => Batch { matching, total })
-}
+import ./helpers { batches_of, out_of }
 
 test "a burst that only breaks even is left out" {
   expect in_batches(batches_of([(4, 7), (0, 5)])).bursts == []

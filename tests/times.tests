@@ -1,5 +1,6 @@
 import bursts { Options, Outline, in_times }
 import random
+import ./helpers { expect_all_events, expect_nested, extents }
 
 // Returns the times of a stream that starts at 0, and then has `count` gaps of each `gap`.
 fn stream(stretches: [(Int, Int)]) -> List<Int> {
@@ -26,13 +27,9 @@ fn ticks(stretches: [(Int, List<Int>)]) -> List<Int> {
   times
 }
 
-fn periods(outline: Outline) -> List<(Int, Int, Int)> {
-  outline.bursts.map(burst => (Int(burst.level), burst.start, burst.end))
-}
-
 test "a peak is found inside a surge" {
   outline = in_times(stream([(30, 1000), (15, 200), (10, 30), (15, 200), (30, 1000)]))
-  expect periods(outline) == [(1, 30_000, 36_300), (2, 30_000, 36_300), (3, 33_000, 33_300)]
+  expect extents(outline) == [(1, 30_000, 36_300), (2, 30_000, 36_300), (3, 33_000, 33_300)]
   expect outline.bursts.map(burst => burst.parent) == [none, 0, 1]
   expect outline.items(outline.bursts[2]) == [45, 46, 47, 48, 49, 50, 51, 52, 53, 54, 55]
   expect outline.levels[29..31] == [0, 2] and outline.levels[44..46] == [2, 3]
@@ -88,7 +85,7 @@ test "a crowd of simultaneous events is a burst" {
 test "a stretch that's slower than the whole stream isn't a burst" {
   // The stream has 50.4 events a tick, and its last stretch has 50.
   outline = in_times(ticks([(600, [100, 1]), (30, [50]), (1, [1])]))
-  expect periods(outline) == List.filled_by(600, at => (1, 2 * at, 2 * at))
+  expect extents(outline) == List.filled_by(600, at => (1, 2 * at, 2 * at))
 }
 
 test "a long surge is found, however its events share their ticks" {
@@ -101,7 +98,7 @@ test "a long surge is found, however its events share their ticks" {
 
 test "a tick with a few events doesn't split a burst that an empty tick leaves whole" {
   outline = in_times(ticks([(200, [3]), (3, [20]), (1, [each(0, 1, 2)]), (3, [20]), (200, [3])]))
-  expect periods(outline) == [(1, 200, 206), (2, 200, 206)]
+  expect extents(outline) == [(1, 200, 206), (2, 200, 206)]
 }
 
 test "one repeated time isn't a burst, however fine the clock" {
@@ -140,27 +137,12 @@ fn clumpy(sizes: [u8]) -> List<Int> {
 }
 
 test "bursts nest, and those at one level share no time" (sizes: List<u8>, price: u8) {
-  found = in_times(clumpy(sizes), Options { price: F64(price % 4) / 4.0 }).bursts
-  for at, burst in found {
-    expect found[..at].all(other => other.level != burst.level or other.end < burst.start)
-    if burst.parent is some(parent) {
-      around = found[parent]
-      expect around.level == burst.level - 1
-      expect around.start <= burst.start and burst.end <= around.end
-    } else {
-      expect burst.level == 1
-    }
-  }
+  expect_nested(in_times(clumpy(sizes), Options { price: F64(price % 4) / 4.0 }))
 }
 
 test "a burst has every event from its start to its end" (sizes: List<u8>, price: u8) {
   times = clumpy(sizes).reversed()
-  outline = in_times(times, Options { price: F64(price % 4) / 4.0 })
-  for burst in outline.bursts {
-    for at, time in times {
-      expect outline.items(burst).has(at) == (burst.start <= time <= burst.end)
-    }
-  }
+  expect_all_events(in_times(times, Options { price: F64(price % 4) / 4.0 }), times)
 }
 
 test "a burst's events come faster than the whole stream's, whatever the ties" (seed: u16) {

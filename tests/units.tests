@@ -1,30 +1,18 @@
 import bursts {
-  Background, Batch, Options, Outline, Period, Unit, in_batches, in_times, in_times_against, rank,
+  Background, Options, Outline, Period, Unit, in_batches, in_times, in_times_against, rank,
 }
 import random
 import ./drawn { random_stream, random_unit }
-
-const peak = [
-  0, 100, 200, 300, 310, 320, 330, 331, 332, 333, 334, 335, 336, 346, 356, 366, 500, 600,
-]
-
-// Returns each burst's (level, start, end).
-fn periods(outline: Outline) -> List<(Int, Int, Int)> {
-  outline.bursts.map(burst => (Int(burst.level), burst.start, burst.end))
-}
+import ./helpers { expect_nested, extents, out_of, peak, steady, strengths }
 
 fn counts(outline: Outline) -> List<Int> { outline.bursts.map(burst => outline.items(burst).size) }
 
-fn strengths(outline: Outline) -> List<Text> {
-  outline.bursts.map(burst => burst.strength.to_fixed(3))
-}
-
 test "bursts are given in tens" {
   exact = in_times(peak, each(Options {}, Options { unit: 1 }))
-  expect periods(exact) == [(1, 300, 366), (2, 300, 366), (3, 330, 336)]
+  expect extents(exact) == [(1, 300, 366), (2, 300, 366), (3, 330, 336)]
 
   tens = in_times(peak, Options { unit: 10 })
-  expect periods(tens) == [(1, 300, 369), (2, 300, 369), (3, 330, 339)]
+  expect extents(tens) == [(1, 300, 369), (2, 300, 369), (3, 330, 339)]
   for outline in [exact, tens] {
     expect counts(outline) == [13, 13, 7] and strengths(outline) == ["6.448", "4.578", "3.479"]
   }
@@ -32,7 +20,7 @@ test "bursts are given in tens" {
 
 test "an event in the added time doesn't join a burst" {
   outline = in_times(peak, Options { unit: 60 })
-  expect periods(outline) == [(1, 300, 419), (2, 300, 419), (3, 300, 359)]
+  expect extents(outline) == [(1, 300, 419), (2, 300, 419), (3, 300, 359)]
   expect outline.items(outline.bursts[2]).map(at => peak[at]) == [330, 331, 332, 333, 334, 335, 336]
   expect outline.levels == in_times(peak).levels
   expect strengths(outline) == ["6.448", "4.578", "3.479"]
@@ -40,13 +28,13 @@ test "an event in the added time doesn't join a burst" {
 
 test "a start before time 0 moves back too" {
   outline = in_times(peak.map(time => time - 1000), Options { unit: 60 })
-  expect periods(outline) == [(1, -720, -601), (2, -720, -601), (3, -720, -661)]
+  expect extents(outline) == [(1, -720, -601), (2, -720, -601), (3, -720, -661)]
 }
 
 test "two working days are each a whole unit" {
-  day = List.filled_by(10, at => 5 + 10 * at)
+  day = steady(5, 10, 10)
   outline = in_times(day + day.map(time => time + 1000), Options { unit: 100 })
-  expect periods(outline) == [(1, 0, 99), (2, 0, 99), (1, 1000, 1099), (2, 1000, 1099)]
+  expect extents(outline) == [(1, 0, 99), (2, 0, 99), (1, 1000, 1099), (2, 1000, 1099)]
   expect counts(outline) == [10, 10, 10, 10]
 }
 
@@ -58,14 +46,14 @@ test "a burst across an outage is given in whole units" {
 
   times = [10, 50, 96, 97, 98, 99, 1000, 1001, 1002, 1003, 1050, 1090]
   outline = in_times_against(times, background, Options { unit: 60 })
-  expect periods(outline) == [(1, 60, 1019), (2, 60, 1019), (3, 60, 1019)]
+  expect extents(outline) == [(1, 60, 1019), (2, 60, 1019), (3, 60, 1019)]
   expect counts(outline) == [8, 8, 8] and strengths(outline) == ["4.397", "3.942", "3.032"]
 }
 
 test "the added time needn't have any activity" {
   background = Background.new([Period { start: 110, end: 189, activity: 80 }])
   outline = in_times_against([150, 151, 152, 153, 154], background, Options { unit: 100 })
-  expect periods(outline)[0] == (1, 100, 199)
+  expect extents(outline)[0] == (1, 100, 199)
 }
 
 test "a ranking shows the same starts and ends" {
@@ -89,7 +77,7 @@ test "a start or an end stops at the ends of time" {
   )
 
   outline = in_times(peak.map(time => time + shift), Options { unit: 1000 })
-  expect periods(outline) == [(1, start, end), (2, start, end), (3, start, end)]
+  expect extents(outline) == [(1, start, end), (2, start, end), (3, start, end)]
 }
 
 test "a unit below 1 is refused" {
@@ -104,26 +92,25 @@ test "there may be nothing to round" {
 }
 
 test "batches ignore the unit" {
-  batches =
-    [5, 5, 5, 5, 5, 60, 130, 60, 5, 5, 5, 5].map(matching => Batch { matching, total: 1000 })
-  expect periods(in_batches(batches, Options { unit: 4 })) == [(1, 5, 7), (2, 6, 6)]
+  batches = out_of(1000, [5, 5, 5, 5, 5, 60, 130, 60, 5, 5, 5, 5])
+  expect extents(in_batches(batches, Options { unit: 4 })) == [(1, 5, 7), (2, 6, 6)]
 }
 
 test "two bursts that meet in one unit keep their exact times there, so they don't overlap" {
-  day = List.filled_by(10, at => 5 + 10 * at)
+  day = steady(5, 10, 10)
   times = day + day.map(time => time + 1000)
-  expect periods(in_times(times, Options { unit: 1005 }))
+  expect extents(in_times(times, Options { unit: 1005 }))
     == [(1, 0, 1004), (2, 0, 1004), (1, 1005, 2009), (2, 1005, 2009)]
-  expect periods(in_times(times, Options { unit: 1006 }))
+  expect extents(in_times(times, Options { unit: 1006 }))
     == [(1, 0, 95), (2, 0, 95), (1, 1005, 2011), (2, 1005, 2011)]
 }
 
 test "a burst stays inside one whose start or end isn't rounded" {
   // That makes two surges, each with a peak inside it.
   times = [-2000] + peak[3..16] + peak[3..16].map(time => time + 600) + [3000]
-  expect periods(in_times(times, Options { scale: 8.0 }))
+  expect extents(in_times(times, Options { scale: 8.0 }))
     == [(1, 300, 366), (2, 330, 336), (1, 900, 966), (2, 930, 936)]
-  expect periods(in_times(times, Options { scale: 8.0, unit: 1000 }))
+  expect extents(in_times(times, Options { scale: 8.0, unit: 1000 }))
     == [(1, 0, 366), (2, 0, 336), (1, 900, 999), (2, 930, 999)]
 }
 
@@ -134,13 +121,9 @@ test "in any unit, bursts cover their events, nest, and don't overlap at one lev
   options = Options { price: each(0.0, 0.5), unit: random_unit(edit rng, bits) }
   against = in_times_against(stream.times, Background.new(stream.periods), options)
   for outline in [in_times(stream.times, options), against] {
-    found = outline.bursts
-    for at, burst in found {
+    expect_nested(outline)
+    for burst in outline.bursts {
       expect outline.items(burst).all(item => burst.start <= stream.times[item] <= burst.end)
-      expect found[..at].all(other => other.level != burst.level or other.end < burst.start)
-      if burst.parent is some(parent) {
-        expect found[parent].start <= burst.start and burst.end <= found[parent].end
-      }
     }
   }
 }
