@@ -2,7 +2,7 @@ test "a number converts as it does with F64" (n: u64) {
   expect to_float(n) == F64(n) and to_float(~n) == F64(~n)
 }
 
-test "so does a wide one, to within a rounding" (high: u32, low: u64) {
+test "a wide number converts as it does with F64, to within a rounding" (high: u32, low: u64) {
   n = (i128(high) << each(0, 64, 80)) + low
   expect (wide_to_float(n) - F64(n)).abs() <= F64(n) * F64.epsilon()
 }

@@ -3,7 +3,10 @@ test "a small difference between large numbers is exact" (high: u32, low: u64, d
   expect Precise.of(n + difference).minus(Precise.of(n)) == F64(difference)
 }
 
-test "so is one from a product that fits in 104 bits" (factor: u32, difference: i32) {
+test "a small difference from a product that fits in 104 bits is exact" (
+  factor: u32,
+  difference: i32,
+) {
   exponent = each(0, 1, 2, 33, 34, 45)
   product = Precise.of(factor).times_power(3.0, exponent)
   var exact = i128(factor)

@@ -15,7 +15,7 @@ test "a busy batch with the usual share isn't a burst" {
   expect in_batches(batches, Options { price: 0.0 }).bursts == []
 }
 
-test "nor is it among batches whose shares differ a little" {
+test "a busy batch isn't a burst among batches whose shares differ a little" {
   batches = batches_of([(9, 200), (11, 200), (5000, 100_000), (10, 200)])
   expect in_batches(batches, Options { price: 0.0 }).bursts == []
 }
@@ -49,13 +49,13 @@ test "a level's share may be exactly 1" {
   expect outline.bursts[0].strength.is_near(10.0 * F64(49).ln(), 1e-9)
 }
 
-test "it may be for counts that are too large for a float too" {
+test "a level's share may be 1 for counts that are too large for a float" {
   count = (1 << 55) + each(0..16)
   batches = [Batch { matching: count, total: count }, Batch { matching: 0, total: 3 * count }]
   expect in_batches(batches).levels == [2, 0]
 }
 
-test "or for a scale that's rounded up, as 1.8 is" {
+test "a level's share may be 1 for a scale that's rounded up, as 1.8 is" {
   batches = [Batch { matching: 5, total: 5 }, Batch { matching: 0, total: 4 }]
   expect in_batches(batches, Options { scale: 1.8 }).levels == [1, 0]
 }

@@ -145,7 +145,7 @@ fn tied_batches(edit rng: random.Rng, a: Int, b: Int, count: Int, bits: Int) -> 
   batches
 }
 
-test "so do batches that are full of ties, for counts of any size" (seed: u16) {
+test "batches that are full of ties get the lowest of the best levels, at any size" (seed: u16) {
   var rng = random.new(seed)
 
   // With a whole scale, the price of stepping up is a whole number of times ln(scale) too.

@@ -15,7 +15,7 @@ test "another key's burst is refused, whether or not its positions fit" {
   expect b.items(a.bursts[0]) fails InvalidBurst {}
 }
 
-test "so is one that only differs in its start and end" {
+test "a burst that only differs in its start and end is refused" {
   later = in_times(clump.map(time => time + 1000))
   expect in_times(clump).items(later.bursts[0]) fails InvalidBurst {}
 }

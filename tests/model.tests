@@ -124,7 +124,7 @@ test "the levels of distinct times cost the least" (sizes: Few, pick: u8) {
   expect_agreement(in_times(times, options), model, 1)
 }
 
-test "so do those of simultaneous events, once they're spread out" (sizes: Few, pick: u8) {
+test "the levels of simultaneous events cost the least, once spread out" (sizes: Few, pick: u8) {
   var times = List<Int>(), instants = List<F64>(), time = 0
   for size in sizes {
     crowd = 1 + Int(size % 5)
@@ -148,7 +148,7 @@ test "so do those of simultaneous events, once they're spread out" (sizes: Few, 
 // Few enough that gaps of up to 2^61 fit in an Int's range.
 type Seven = List<u8> where it.size <= 7
 
-test "so do those of times that are spread over an Int's range" (sizes: Seven, pick: u8) {
+test "the levels of times across an Int's range cost the least" (sizes: Seven, pick: u8) {
   gaps = sizes.map(size => 1 << [0, 1, 20, 40, 59, 60, 61, Int(size / 8)][size % 8])
   var times: List<Int> = [Int.min_value()]
   for at, gap in gaps { times.push(times[at] + gap) }
@@ -188,7 +188,7 @@ test "the levels of a long, noisy stream of times cost the least" (seed: u16) {
   expect_agreement(in_times(times, options), model, 1)
 }
 
-test "so do those of a long, noisy stream of batches" (seed: u16) {
+test "the levels of a long, noisy stream of batches cost the least" (seed: u16) {
   var rng = random.new(seed)
   batches = wandering_levels(edit rng).map(level => {
     total = rng.below(300)
@@ -255,20 +255,20 @@ test "the levels of times against a background cost the least" (seed: u16) {
   expect_agreement_against(stream, random_options(edit rng))
 }
 
-test "so do they if the periods and their activities are huge" (seed: u16) {
+test "the levels cost the least against huge periods and activities" (seed: u16) {
   var rng = random.new(seed)
   stream = random_stream(edit rng, bits: 59)
   expect_agreement_against(stream, Options { scale: 8.0, price: rng.float() })
 }
 
-test "so do they if a period has every time" {
+test "the levels cost the least against a period that has every time" {
   (low, top) = (Int.min_value(), Int.max_value())
   periods: List<Period> = [Period { start: low, end: top, activity: each(1, top) }]
   times: List<Int> = [low, low + 1, low + 2, 0, top - 1, top, top, top]
   expect_agreement_against(Stream { periods, times }, Options {})
 }
 
-test "so do they if a short gap comes after more activity than 64 bits hold" {
+test "the levels cost the least if a short gap comes after more activity than 64 bits hold" {
   top = Int.max_value()
   periods = List.filled_by(1024, at => Period { start: at, end: at, activity: top }) + [
     Period { start: 1024, end: top - 1, activity: 1 },

@@ -43,12 +43,12 @@ test "the proportion has to be exact" {
   expect has_bursts(pairs(), halves, 2.0)
 }
 
-test "it has to hold in each tick, and not just in each period" {
+test "the proportion has to hold in each tick, and not just in each period" {
   times = pairs().map(time => if time == 21 { 20 } else { time })
   expect has_bursts(times, [Period { start: 0, end: 39, activity: 80 }], 2.0)
 }
 
-test "it has to hold in the ticks that have no events too" {
+test "the proportion has to hold in the ticks that have no events" {
   (start, end) = each((-1, 39), (0, 40), (0, Int.max_value()))
   expect has_bursts(pairs(), [Period { start, end, activity: 80 }], 2.0)
 }
@@ -74,7 +74,7 @@ test "events that are evenly spaced in activity have no bursts" (drawn: Drawn) {
   expect not has_bursts(times, periods, each(1.01, 2.0, 1e9))
 }
 
-test "nor have they if both end stretches are exactly as long as a gap" {
+test "evenly spaced events have no bursts if both end stretches are as long as a gap" {
   // Half a tick at each end makes up a gap of 2 * half.
   half = each(1, 49, Int.max_value() / 200)
   count = each(2, 3, 99)

@@ -48,7 +48,7 @@ test "a ranking has each burst of its level once, in order" (streams: List<List<
   }
 }
 
-test "ties keep their order in a long ranking too" (picks: List<u8>) {
+test "ties keep their order in a long ranking" (picks: List<u8>) {
   // The keys count down, so the map's order isn't that of the keys.
   var outlines = Map<Int, Outline>()
   for at, pick in picks {

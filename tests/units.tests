@@ -26,7 +26,7 @@ test "an event in the added time doesn't join a burst" {
   expect strengths(outline) == ["6.448", "4.578", "3.479"]
 }
 
-test "a start before time 0 moves back too" {
+test "a start before time 0 moves back to its unit's first tick" {
   outline = in_times(peak.map(time => time - 1000), Options { unit: 60 })
   expect extents(outline) == [(1, -720, -601), (2, -720, -601), (3, -720, -661)]
 }
