@@ -52,6 +52,13 @@ test "fewer than two events have no bursts" {
   expect empty.bursts == [] and empty.levels == [] and empty.order == []
 }
 
+test "a background with no activity can only be searched for no times" {
+  background = background_of([(0, 9, 0), (10, 19, 0)])
+  empty = in_times_against([], background)
+  expect empty.bursts == [] and empty.levels == []
+  expect in_times_against([5], background) fails InvalidTime { position: 0 }
+}
+
 test "a new word is a burst" {
   times = steady(500, 10, 6)
   outline = in_times_against(times, background_of([(0, 6999, 7000)]))
@@ -98,6 +105,12 @@ test "a busy day is a burst only if the background isn't as busy" {
   expect in_times_against(times, busy, Options { price: each(1.0, 0.0) }).bursts == []
   expect summary(in_times_against(times, background_of([(0, 2, 30)])))
     == ["1: 1 to 1, 20 events, 5.630"]
+}
+
+test "partly watched ticks make a burst, unless the background gives them less activity" {
+  times = [0] + List.filled(1000, 1) + List.filled(1000, 2) + [3]
+  expect summary(in_times(times)) == ["1: 1 to 2, 2000 events, 52.934"]
+  expect in_times_against(times, background_of([(0, 0, 5), (1, 2, 2000), (3, 3, 5)])).bursts == []
 }
 
 test "keys are ranked against one background" {

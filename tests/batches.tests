@@ -1,5 +1,5 @@
 import bursts { Batch, InvalidBatch, Options, Outline, in_batches }
-import ./helpers { batches_of, out_of }
+import ./helpers { batches_of, extents, out_of, strengths }
 
 test "a peak is found inside a surge" {
   outline = in_batches(out_of(1000, [5, 5, 5, 5, 5, 60, 130, 60, 5, 5, 5, 5]))
@@ -43,6 +43,13 @@ test "an empty batch doesn't start, end or split a burst" {
   expect in_batches([quiet, empty, busy, empty, busy, empty, quiet]).levels == [0, 0, 1, 1, 1, 0, 0]
 }
 
+test "empty batches raise the price" {
+  batches = out_of(4, [3, 0])
+  outline = in_batches(batches + out_of(0, each([], [0])))
+  expect extents(outline) == [(1, 0, 0)] and strengths(outline) == ["1.163"]
+  expect in_batches(batches + out_of(0, [0, 0])).bursts == []
+}
+
 test "a level's share may be exactly 1" {
   outline = in_batches(out_of(10, List.filled(48, 0) + [10]), Options { scale: 49.0 })
   expect outline.bursts.size == 1
@@ -64,6 +71,18 @@ test "a common key needs a smaller scale" {
   batches = out_of(100, [50, 50, 95, 95, 50, 50])
   expect in_batches(batches).bursts == []
   expect in_batches(batches, Options { scale: 1.4 }).levels == [0, 0, 1, 1, 0, 0]
+}
+
+test "a large batch can hide itself, by making its key too common for the scale" {
+  quiet = out_of(100, List.filled(9, 0))
+  found = in_batches(quiet + out_of(800, [800]))
+  expect extents(found) == [(1, 9, 9)] and strengths(found) == ["554.518"]
+
+  hidden = quiet + out_of(2000, [2000])
+  expect in_batches(hidden).bursts == []
+
+  found_again = in_batches(hidden, Options { scale: 1.4 })
+  expect extents(found_again) == [(1, 9, 9)] and strengths(found_again) == ["672.944"]
 }
 
 test "counts may add up to more than an Int holds" {

@@ -20,6 +20,16 @@ test "a burst that only differs in its start and end is refused" {
   expect in_times(clump).items(later.bursts[0]) fails InvalidBurst {}
 }
 
+test "a burst from another unit is refused, unless that unit moves neither edge" {
+  burst = in_times(clump).bursts[0]
+  expect burst.level == 1 and burst.start == 100 and burst.end == 104
+  expect in_times(clump, Options { unit: 5 }).items(burst) == [1, 2, 3, 4, 5]
+
+  tens = in_times(clump, Options { unit: 10 })
+  expect tens.bursts[0].start == 100 and tens.bursts[0].end == 109
+  expect tens.items(burst) fails InvalidBurst {}
+}
+
 test "a copy from a ranking, or from a second search, is the outline's own" {
   outlines = Map<Text, Outline>.of_pairs([("a", in_times(peak)), ("b", in_times(clump))])
   expect rank(outlines).map(entry => "{entry.key} {outlines[entry.key].items(entry.burst)}")

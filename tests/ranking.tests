@@ -1,7 +1,7 @@
 import bursts {
   Background, MixedScales, Options, Outline, Period, in_batches, in_times, in_times_against, rank,
 }
-import ./helpers { clump, out_of }
+import ./helpers { clump, extents, out_of }
 
 fn per_thousand(counts: [Int]) -> Outline { in_batches(out_of(1000, counts)) }
 
@@ -23,6 +23,15 @@ test "a higher level ranks the peaks" {
     == ["frost 7", "flood 3"]
   expect rank(news(), level: 3).map(entry => entry.key) == ["flood"]
   expect rank(news(), level: each(0, 99)).is_empty()
+}
+
+test "a ranked peak leads back to its surge" {
+  outline = per_thousand([5, 60, 130, 60] + List.filled(9, 5) + [170, 5, 5])
+  peaks = rank(Map.of_pairs([(0, outline)]), level: 2).map(entry => entry.burst)
+  expect peaks.map(peak => "{peak.start} to {peak.end}: {peak.strength.to_fixed(3)}")
+    == ["13 to 13: 63.090", "2 to 2: 32.726"]
+  expect peaks.map(peak => peak.parent) == [2, 0]
+  expect extents(outline)[2] == (1, 13, 13) and extents(outline)[0] == (1, 1, 3)
 }
 
 test "ties keep the map's order, and then time order" {

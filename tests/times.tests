@@ -1,6 +1,6 @@
 import bursts { Options, Outline, in_times }
 import random
-import ./helpers { expect_all_events, expect_nested, extents }
+import ./helpers { expect_all_events, expect_nested, extents, strengths }
 
 // Returns the times of a stream that starts at 0, and then has `count` gaps of each `gap`.
 fn stream(stretches: [(Int, Int)]) -> List<Int> {
@@ -52,6 +52,13 @@ test "items are positions in the caller's list, whatever its order" {
   outline = in_times([300, 202, 0, 200, 100, 204, 201, 400, 203])
   expect outline.items(outline.bursts[0]) == [3, 6, 1, 8, 5]
   expect outline.bursts[0].start == 200 and outline.bursts[0].end == 204
+}
+
+test "simultaneous events keep the caller's order" {
+  outline = in_times([100, 50, 50, 0, 50, 50, 50], Options { scale: 8.0 })
+  expect outline.levels == [0, 2, 2, 2, 2, 0]
+  expect extents(outline) == [(1, 50, 50), (2, 50, 50)] and strengths(outline) == ["8.038", "6.078"]
+  for burst in outline.bursts { expect outline.items(burst) == [1, 2, 4, 5, 6] }
 }
 
 test "fewer than three events have no bursts" {

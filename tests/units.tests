@@ -114,6 +114,19 @@ test "a burst stays inside one whose start or end isn't rounded" {
     == [(1, 0, 366), (2, 0, 336), (1, 900, 999), (2, 930, 999)]
 }
 
+test "two peaks that meet inside one burst keep their exact times where they meet" {
+  times = [0, 5000] + steady(10_005, 10, 10) + steady(11_005, 10, 10) + [16_000, 21_000]
+  outline = in_times(times, Options { scale: 4.0, unit: 2000 })
+  expect outline.bursts.map(burst => burst.parent) == [none, 0, 1, 0, 3]
+  expect extents(outline) == [
+    (1, 10_000, 11_999),
+    (2, 10_000, 10_095),
+    (3, 10_000, 10_095),
+    (2, 11_005, 11_999),
+    (3, 11_005, 11_999),
+  ]
+}
+
 test "in any unit, bursts cover their events, nest, and don't overlap at one level" (seed: u16) {
   var rng = random.new(seed)
   bits = each(4, 12, 59)
