@@ -11,7 +11,8 @@ import ./fit/activity
 import ./fit/floats { huge_from, to_float }
 import ./fit/gaps
 import ./fit/nesting
-import ./fit/runs { Step, Toll }
+import ./fit/ordering { offsets_from_earliest, positions, time_order }
+import ./fit/runs { Step, toll_for }
 import ./fit/shares
 import ./fit/timeline { Place, Segment, Timeline }
 import ./fit/units
@@ -573,47 +574,4 @@ fn strongest_first<K: Owned>(take ranking: List<Ranked<K>>) -> List<Ranked<K>> {
   // An importer's release doesn't find the order without this step.
   prove every entry in ranking { entry.burst.strength > 0.0 }
   ranking
-}
-
-// The search only sees these exact offsets, so shifting the times can't change how anything rounds.
-internal fn offsets_from_earliest(times: [Int]) -> List<u64> {
-  claim result.size == times.size
-  claim if times.min() is some(earliest) {
-    every at in 0..times.size { result[at] == times[at] - earliest }
-  }
-
-  earliest = times.min() else return []
-  times.map(time => u64(i128(time) - earliest))
-}
-
-fn time_order(offsets: [u64]) -> List<Size> {
-  claim result.size == offsets.size and is_permutation(result, positions(offsets.size))
-  claim every at in result { at < offsets.size }
-  claim every j in 0..result.size {
-    every i in 0..j { offsets[result[i]] <= offsets[result[j]] }
-  }
-
-  claim every j in 0..result.size {
-    every i in 0..j {
-      if offsets[result[i]] == offsets[result[j]] { result[i] < result[j] }
-    }
-  }
-
-  var order = positions(offsets.size)
-  if not offsets.is_sorted() { order.sort_by(at => offsets[at]) }
-  order
-}
-
-fn positions(count: Size) -> List<Size> {
-  claim result.size == count and every at in 0..count { result[at] == at }
-
-  List.filled_by(count, at => Size(at))
-}
-
-// The toll grows with the stream, since a longer one has more chance clumps.
-fn toll_for(step_count: Size, price: Price) -> Toll {
-  claim if step_count > 0 { result == price * F64(step_count).ln() }
-
-  if step_count == 0 { return 0.0 }
-  Toll.of(price * F64(step_count).ln()) else panic("ln(n) is at least 0, for n from 1 up")
 }

@@ -1,9 +1,7 @@
 // Laws about the package's calls. This file has no "pub module" line, so users can't import it.
-import ./bursts {
-  Background, Burst, Options, Outline, in_times, in_times_against, is_in_units,
-  offsets_from_earliest,
-}
+import ./bursts { Background, Burst, Options, Outline, in_times, in_times_against, is_in_units }
 import ./fit/floats { halvings, huge_from }
+import ./fit/ordering { offsets_from_earliest }
 
 spec fn is_shifted(after: Burst, before: Burst, shift: Int, unit: Int) -> Bool {
   identical(after, Burst { ..before, start: after.start, end: after.end })

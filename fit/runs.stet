@@ -25,6 +25,16 @@ pub type Toll = F64 where it >= 0.0
 // The steps in `from..to`.
 pub data Run { from: Size, to: Size }
 
+// The toll grows with the stream, since a longer one has more chance clumps.
+pub fn toll_for(step_count: Size, price: F64) -> Toll {
+  require price >= 0.0, price.is_finite()
+
+  claim if step_count > 0 { result == price * F64(step_count).ln() }
+
+  if step_count == 0 { return 0.0 }
+  Toll.of(price * F64(step_count).ln()) else panic("ln(n) is at least 0, for n from 1 up")
+}
+
 // Each level makes a hit `scale` times as likely.
 pub fn reward_for(scale: F64) -> Reward {
   require scale > 1.0, scale.is_finite()
