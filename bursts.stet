@@ -67,7 +67,7 @@ pub fn in_times(times: [Int], options: Options = Options {}) -> Outline {
   sorted = order.map(at => offsets[at])
   gap_count = max(times.size - 1, 0)
   spans = gaps.spans_between(sorted, options.scale, toll_for(gap_count, options.price))
-  outline_of_events(times, order, spans, options.scale).in_units(options.unit)
+  outline_of(:events(times), order, spans, options.scale).in_units(options.unit)
 }
 
 // Finds the bursts among events that happened at these times, which may be in any order. A gap's
@@ -118,7 +118,7 @@ pub fn in_times_against(
   // The stretches before the first event and after the last count toward the price.
   toll = toll_for(times.size + 1, options.price)
   spans = activity.spans_against(sorted, background.timeline, options.scale, toll)
-  outline_of_events(times, order, spans, options.scale).in_units(options.unit)
+  outline_of(:events(times), order, spans, options.scale).in_units(options.unit)
 }
 
 // Of the `total` items that arrived together, `matching` were of the kind that's being tracked.
@@ -192,24 +192,7 @@ pub fn in_batches(batches: [Batch], options: Options = Options {}) -> Outline fa
     shares.spans_among(steps, hits, exposure, options.scale, toll_for(steps.size, options.price))
   }
 
-  bursts = spans.map(span => Burst {
-    level: span.level,
-    parent: span.parent,
-    start: span.from,
-    end: span.to - 1,
-    first: span.from,
-    last: span.to - 1,
-    strength: span.strength,
-  })
-
-  // allow(slow-guard): it's one more pass over the bursts
-  Outline {
-    bursts,
-    levels: nesting.levels_of(spans, steps.size),
-    order: positions(steps.size),
-    scale: options.scale,
-    index: nesting.index_of(spans),
-  }
+  outline_of(:batches, positions(batches.size), spans, options.scale)
 }
 
 fn has_one_share(batches: [Batch]) -> Bool {

@@ -99,51 +99,81 @@ pub fn Outline.items(self, burst: Burst) -> [Size] fails InvalidBurst {
   @order[burst.first..=burst.last]
 }
 
-// `order` puts the times in order, and the spans are of the gaps between them.
-fn outline_of_events(
-  times: [Int],
+// What a search was given: events at these times, or batches.
+type Items = events([Int]) | batches
+
+// A batch's time is its position.
+fn Items.time_of(self, item: Size) -> Int {
+  proved require if self is :events(times) { item < times.size }
+
+  match self {
+    :events(times) => times[item]
+    :batches => item
+  }
+}
+
+// How many more items than steps a stretch has. A batch is a step, but gap i lies between events i
+// and i + 1.
+fn Items.extra(self) -> Int {
+  match self {
+    :events(_) => 1
+    :batches => 0
+  }
+}
+
+// Makes a burst of each span. `order` puts the items in time order.
+fn outline_of(
+  items: Items,
   take order: List<Size>,
   spans: [nesting.Span],
   scale: Scale,
 ) -> Outline {
-  proved require is_time_order(order, times)
-  proved require nesting.is_outline(spans, max(times.size - 1, 0), 0.0)
-  proved require every span in spans {
-    (span.from == 0 or times[order[span.from - 1]] < times[order[span.from]])
-      and (span.to == times.size - 1 or times[order[span.to]] < times[order[span.to + 1]])
+  proved require nesting.is_outline(spans, max(order.size - items.extra(), 0), 0.0)
+  proved require match items {
+    :events(times) => is_time_order(order, times) and splits_no_tick(spans, order, times)
+    :batches => every at, item in order { item == at }
   }
 
-  claim result.scale == scale
-  claim result.order == old order and result.levels.size == max(times.size - 1, 0)
-  claim every burst in result.bursts { has_its_events(burst, result.order, times, unit: 1) }
+  claim result.scale == scale and result.order == old order
+  claim result.levels.size == max(result.order.size - items.extra(), 0)
   claim result.bursts.size == spans.size and every at, burst in result.bursts {
-    burst.level == spans[at].level and burst.strength == spans[at].strength
+    burst.level == spans[at].level
+      and burst.strength == spans[at].strength
+      and burst.first == spans[at].from
+      and burst.last == spans[at].to - 1 + items.extra()
   }
 
-  prove every span in spans {
-    every at in 0..times.size {
-      (span.from <= at <= span.to)
-        == (times[order[span.from]] <= times[order[at]] <= times[order[span.to]])
+  claim every burst in result.bursts {
+    match items {
+      :events(times) => has_its_events(burst, result.order, times, unit: 1)
+      :batches => burst.start == burst.first and burst.end == burst.last
     }
   }
 
-  // Gap i lies between events i and i + 1, so a burst has one more event than it has gaps.
-  bursts = spans.map(span => Burst {
-    level: span.level,
-    parent: span.parent,
-    start: times[order[span.from]],
-    end: times[order[span.to]],
-    first: span.from,
-    last: span.to,
-    strength: span.strength,
+  prove if items is :events(times) {
+    every span in spans {
+      every at in 0..times.size {
+        (span.from <= at <= span.to)
+          == (times[order[span.from]] <= times[order[at]] <= times[order[span.to]])
+      }
+    }
+  }
+
+  bursts = spans.map(span => {
+    last = span.to - 1 + items.extra()
+    Burst {
+      level: span.level,
+      parent: span.parent,
+      start: items.time_of(order[span.from]),
+      end: items.time_of(order[last]),
+      first: span.from,
+      last,
+      strength: span.strength,
+    }
   })
 
+  levels = nesting.levels_of(spans, max(order.size - items.extra(), 0))
+
   // allow(slow-guard): it's one more pass over the bursts
-  Outline {
-    bursts,
-    levels: nesting.levels_of(spans, max(times.size - 1, 0)),
-    order,
-    scale,
-    index: nesting.index_of(spans),
-  }
+  Outline { bursts, levels, order, scale, index: nesting.index_of(spans) }
 }

@@ -47,6 +47,14 @@ spec fn is_time_order(order: [Size], times: [Int]) -> Bool {
     }
 }
 
+// True if no span of gaps starts or ends between two simultaneous events.
+spec fn splits_no_tick(spans: [nesting.Span], order: [Size], times: [Int]) -> Bool {
+  every span in spans {
+    (span.from == 0 or times[order[span.from - 1]] < times[order[span.from]])
+      and (span.to == times.size - 1 or times[order[span.to]] < times[order[span.to + 1]])
+  }
+}
+
 // True if the burst has every event from the time of its first to that of its last, so it doesn't
 // split simultaneous events, and they all lie from its start to its end. With a unit of 1, it
 // starts and ends with them.
