@@ -11,11 +11,11 @@ must only panic explicitly
 part background, outline, ranking, rounding, specs, proofs/background, proofs/rounding
 
 import ./fit/activity
-import ./fit/floats { huge_from, to_float }
+import ./fit/floats { huge_from }
 import ./fit/gaps
 import ./fit/nesting
 import ./fit/ordering { offsets_from_earliest, positions, time_order }
-import ./fit/runs { Step, toll_for }
+import ./fit/runs { toll_for }
 import ./fit/shares
 import ./fit/timeline { Place, Segment, Timeline }
 import ./fit/units
@@ -165,7 +165,7 @@ pub fn in_batches(batches: [Batch], options: Options = Options {}) -> Outline fa
   }
 
   // Batches that all have the same share produce no bursts, whatever their sizes.
-  claim if succeeds and is_one_share(batches) { result.bursts.is_empty() }
+  claim if succeeds and shares.is_one_share(batches) { result.bursts.is_empty() }
 
   // A burst never starts or ends with a batch in which nothing matches, such as an empty one.
   claim if succeeds {
@@ -178,28 +178,6 @@ pub fn in_batches(batches: [Batch], options: Options = Options {}) -> Outline fa
     fail InvalidBatch { position }
   }
 
-  steps = batches.map(batch => Step {
-    hits: to_float(u64(batch.matching)),
-    exposure: to_float(u64(batch.total - batch.matching)),
-  })
-
-  // Equal shares are compared exactly, so that their having no bursts doesn't rest on any rounding.
-  spans = if has_one_share(batches) {
-    List<nesting.Span>()
-  } else {
-    hits = batches.sum(batch => i128(batch.matching))
-    exposure = batches.sum(batch => i128(batch.total - batch.matching))
-    shares.spans_among(steps, hits, exposure, options.scale, toll_for(steps.size, options.price))
-  }
-
+  spans = shares.spans_among(batches, options.scale, toll_for(batches.size, options.price))
   outline_of(:batches, positions(batches.size), spans, options.scale)
-}
-
-fn has_one_share(batches: [Batch]) -> Bool {
-  proved require every batch in batches { 0 <= batch.matching <= batch.total }
-
-  claim result == is_one_share(batches)
-
-  first = batches.first_where(batch => batch.total > 0) else return true
-  batches.all(batch => i128(batch.matching) * first.total == i128(first.matching) * batch.total)
 }

@@ -77,13 +77,6 @@ spec fn is_evenly_spaced(times: [Int], order: [Size]) -> Bool {
   every at in 1..in_order.size { in_order[at] - in_order[at - 1] == in_order[1] - in_order[0] }
 }
 
-// An empty batch counts as having any share.
-spec fn is_one_share(batches: [Batch]) -> Bool {
-  every a in batches {
-    every b in batches { a.matching * b.total == b.matching * a.total }
-  }
-}
-
 // What a burst's start and end become in whole units, if it's one of `bursts`.
 spec fn start_in_units(burst: Burst, bursts: [Burst], unit: Unit) -> Int {
   opening = units.opening(burst.start, unit)

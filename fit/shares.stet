@@ -2,7 +2,8 @@
 // and each level's share is `scale` times that of the one below. A step's hits are its matching
 // items, and its exposure is its other items.
 
-import ./floats { huge_from, power, two_to_the_128, wide_to_float }
+import ../bursts { Batch }
+import ./floats { huge_from, power, to_float, two_to_the_128, wide_to_float }
 import ./nesting { Span, is_outline, nest }
 import ./precise { Precise }
 import ./runs { Penalty, Step, Terms, Toll, reward_for }
@@ -11,28 +12,49 @@ import ./runs { Penalty, Step, Terms, Toll, reward_for }
 // README.md gives this figure.
 const margin = 1e-14
 
-// A sum of one count from each batch.
-pub type Count = i128 where 0 <= it <= i128(1) << 112
+// An empty batch counts as having any share.
+pub spec fn is_one_share(batches: [Batch]) -> Bool {
+  every a in batches {
+    every b in batches { a.matching * b.total == b.matching * a.total }
+  }
+}
 
-// Returns the spans of these batches' steps. `hits` and `exposure` are their exact sums.
-pub fn spans_among(
-  steps: [Step],
-  hits: Count,
-  exposure: Count,
-  scale: F64,
-  toll: Toll,
-) -> List<Span> {
+// Returns the spans of these batches.
+pub fn spans_among(batches: [Batch], scale: F64, toll: Toll) -> List<Span> {
   require scale > 1.0, scale.is_finite()
+  proved require every batch in batches { 0 <= batch.matching <= batch.total }
 
-  claim is_outline(result, steps.size, toll)
+  claim is_outline(result, batches.size, toll)
   claim every span in result { span.level <= huge_from(scale) }
+  claim if is_one_share(batches) { result.is_empty() }
   claim every span in result {
-    steps[span.from].hits > 0.0 and steps[span.to - 1].hits > 0.0
+    batches[span.from].matching > 0 and batches[span.to - 1].matching > 0
   }
 
+  // Equal shares are compared exactly, so that their having no bursts doesn't rest on any rounding.
+  if has_one_share(batches) { return [] }
+  steps = batches.map(batch => Step {
+    hits: to_float(u64(batch.matching)),
+    exposure: to_float(u64(batch.total - batch.matching)),
+  })
+
+  hits = batches.sum(batch => i128(batch.matching))
+  exposure = batches.sum(batch => i128(batch.total - batch.matching))
   whole = totals_of(hits, exposure)
   nest(steps, toll, proof_only(huge_from(scale)), level => terms_at(level, scale, whole))
 }
+
+fn has_one_share(batches: [Batch]) -> Bool {
+  proved require every batch in batches { 0 <= batch.matching <= batch.total }
+
+  claim result == is_one_share(batches)
+
+  first = batches.first_where(batch => batch.total > 0) else return true
+  batches.all(batch => i128(batch.matching) * first.total == i128(first.matching) * batch.total)
+}
+
+// A sum of one count from each batch.
+type Count = i128 where 0 <= it <= i128(1) << 112
 
 // The sums of a whole stream's steps, and then its matching items and all its items, unrounded.
 data Totals { hits: F64, exposure: F64, matching: Precise, items: Precise }
