@@ -5,8 +5,11 @@ pub data Precise { high: F64, low: F64 }
 
 // It's exact up to 2^106.
 pub fn Precise.of(n: i128) -> Precise {
-  piece = i128(1) << 53
-  sum_of(F64(n / piece) * F64(piece), F64(n % piece))
+  require -(i128(1) << 112) <= n <= i128(1) << 112
+
+  // An Int becomes a float much faster than an i128 does.
+  piece = 1 << 53
+  sum_of(F64(Int(n / piece)) * F64(piece), F64(Int(n % piece)))
 }
 
 // `a` has to be 0, or else no smaller than `b`.

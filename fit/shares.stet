@@ -6,7 +6,7 @@ import ../bursts { Batch }
 import ./floats { huge_from, power, to_float, two_to_the_128, wide_to_float }
 import ./nesting { Span, is_outline, nest }
 import ./precise { Precise }
-import ./runs { Penalty, Step, Terms, Toll, reward_for }
+import ./runs { Penalty, Reward, Step, Terms, Toll, reward_for }
 
 // A level's terms, a batch's gain and the toll take about 15 roundings in all, of 1.1e-16 each.
 // README.md gives this figure.
@@ -38,10 +38,13 @@ pub fn spans_among(batches: [Batch], scale: F64, toll: Toll) -> List<Span> {
     exposure: to_float(u64(batch.total - batch.matching)),
   })
 
-  hits = batches.sum(batch => i128(batch.matching))
-  exposure = batches.sum(batch => i128(batch.total - batch.matching))
-  whole = totals_of(hits, exposure)
-  nest(steps, toll, proof_only(huge_from(scale)), level => terms_at(level, scale, whole))
+  whole = Totals {
+    matching: batches.sum(batch => i128(batch.matching)),
+    total: batches.sum(batch => i128(batch.total)),
+  }
+
+  reward = reward_for(scale)
+  nest(steps, toll, proof_only(huge_from(scale)), level => terms_at(level, scale, reward, whole))
 }
 
 fn has_one_share(batches: [Batch]) -> Bool {
@@ -53,59 +56,50 @@ fn has_one_share(batches: [Batch]) -> Bool {
   batches.all(batch => i128(batch.matching) * first.total == i128(first.matching) * batch.total)
 }
 
-// A sum of one count from each batch.
-type Count = i128 where 0 <= it <= i128(1) << 112
+// The exact sums of a whole stream's batches. If nothing matched, they'd all have one share.
+data Totals { matching: i128, total: i128 } where 0 < matching <= total <= i128(1) << 112
 
-// The sums of a whole stream's steps, and then its matching items and all its items, unrounded.
-data Totals { hits: F64, exposure: F64, matching: Precise, items: Precise }
-
-spec fn is_in_range(whole: Totals) -> Bool {
-  (whole.hits == 0.0 or 1.0 <= whole.hits <= 1e36) and 0.0 <= whole.exposure <= 1e36
-}
-
-fn totals_of(hits: Count, exposure: Count) -> Totals {
-  claim is_in_range(result)
-
-  Totals {
-    hits: wide_to_float(hits),
-    exposure: wide_to_float(exposure),
-    matching: Precise.of(hits),
-    items: Precise.of(hits + exposure),
-  }
-}
-
-// Returns none if the level's share would be over 1, or if nothing matches at all.
+// Returns none if the level's share would be over 1.
 //
 // At a share p, a batch has the log-likelihood hits * ln(p) + exposure * ln(1 - p), plus a term
 // that's the same at every level.
-fn terms_at(level: Size, scale: F64, whole: Totals) -> Terms? {
+fn terms_at(level: Size, scale: F64, reward: Reward, whole: Totals) -> Terms? {
   require level > 0, scale > 1.0, scale.is_finite()
 
-  claim if is_in_range(whole) and level > huge_from(scale) { result is none }
+  claim if level > huge_from(scale) { result is none }
 
-  // These are the counts that the level below would expect of the whole stream. Counts keep a share
-  // of exactly 1 from rounding to either side, as 1/49 * 49 would.
-  matching = whole.hits * power(scale, level - 1)
-  others = whole.exposure - (matching - whole.hits)
+  // The level expects this many of the whole stream's items to match. If that's nearly all of them,
+  // what's left is a small difference between large counts, and has to be as accurate as the margin
+  // assumes.
+  expected = Precise.of(whole.matching).times_power(scale, level)
+  left = Precise.of(whole.total).minus(expected)
+  if not has_room(level, scale, whole, fits_exactly: left >= 0.0) { return none }
 
-  prove if is_in_range(whole) and level > huge_from(scale) and whole.hits >= 1.0 {
-    others < 0.0
-  } by {
-    prove matching - whole.hits >= two_to_the_128 - whole.hits >= 1e38
-  }
-
-  added = matching * (scale - 1.0)
-  if not (added > 0.0 and others >= 0.0) { return none }
-
-  // If this level's share is near 1, what it leaves for the other items is a small difference
-  // between large counts, and has to be as accurate as the margin assumes.
-  expected = whole.matching.times_power(scale, level)
-  left = whole.items.minus(expected)
-
-  // Rounding has to be allowed for too, or 5/9 would be over 1 when it's scaled by the float 1.8.
-  if not (left >= 0.0 or added <= others) { return none }
   odds = if left > 0.0 { expected.high / left } else { F64.infinity() }
   penalty = Penalty.of((odds * ((scale - 1.0) / scale)).log1p())
     else panic("ln(x) is at least 0, for x from 1 up")
-  Terms { reward: reward_for(scale), penalty, margin }
+  Terms { reward, penalty, margin }
+}
+
+// True if the level's share counts as at most 1, which is when the level below leaves room for the
+// matches that it adds. This works in plain floats, so its numbers never go into a level's terms.
+fn has_room(level: Size, scale: F64, whole: Totals, fits_exactly: Bool) -> Bool {
+  require level > 0, scale > 1.0, scale.is_finite()
+
+  claim if level > huge_from(scale) { not result }
+
+  usual = wide_to_float(whole.matching)
+  below = usual * power(scale, level - 1)
+  room = wide_to_float(whole.total - whole.matching) - (below - usual)
+  prove if level > huge_from(scale) { room < 0.0 } by {
+    prove below - usual >= two_to_the_128 - usual >= 1e38
+  }
+
+  // An exact fit decides it. `room` is only tested for the proof that the levels end, which can't
+  // follow a Precise.
+  if fits_exactly { return room >= 0.0 }
+
+  // A share that's only over by rounding still counts, as 5/9 does when it's scaled by the float
+  // 1.8. Counts keep that from rounding to either side, as 1/49 * 49 would.
+  room >= below * (scale - 1.0)
 }
