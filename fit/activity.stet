@@ -3,8 +3,9 @@
 
 part proofs/activity
 
+import ./crowds { crowd_sizes, spacing }
 import ./floats { huge_from, to_float, wide_to_float }
-import ./gaps { crowd_sizes, is_weighted_gap, spacing, terms_at }
+import ./gaps { is_weighted_gap, terms_at }
 import ./nesting { Span, is_outline, nest }
 import ./runs { Step, Toll, is_no_worse, reward_for }
 import ./timeline { Place, Segment, Timeline, is_earlier }

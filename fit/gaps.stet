@@ -3,6 +3,7 @@
 
 part proofs/gaps
 
+import ./crowds { crowd_sizes, spacing }
 import ./floats { huge_from, power, to_float, two_to_the_128, two_to_the_256 }
 import ./nesting { Span, is_outline, nest }
 import ./runs { Reward, Step, Terms, Toll, is_no_worse, reward_for }
@@ -107,11 +108,8 @@ fn step_for(gap: Length, mean: F64) -> Step {
 
 // Returns the length of each gap, in ticks. None is 0, which would fit an infinitely high level.
 //
-// The k events of a tick are taken to cut it into k + 1 equal parts, which is where they'd fall on
-// average. So:
-// - each event stays inside its tick, and no time is counted twice
-// - between two events that are alone in their ticks, a gap is just the difference of their times
-// - a gap between ticks is longer than those inside either, so no burst ends partway through a tick
+// Between two events that are alone in their ticks, a gap is just the difference of their times. A
+// gap between ticks is longer than those inside either, so no burst ends partway through a tick.
 fn gaps_between(times: [u64]) -> List<Length> {
   proved require times.is_sorted()
 
@@ -153,40 +151,6 @@ fn gap_length(elapsed: u64, crowd_before: Size, crowd_after: Size) -> Length {
 
   if elapsed == 0 { return spacing(crowd_before) }
   to_float(elapsed - 1) + (spacing(crowd_before) + spacing(crowd_after))
-}
-
-// The time between a tick's events, and from its edges to the first and the last.
-pub fn spacing(crowd: Size) -> F64 {
-  claim 1e-17 <= result <= 1.0
-
-  1.0 / F64(crowd + 1)
-}
-
-// Returns, for each event, how many events have its time.
-pub fn crowd_sizes(times: [u64]) -> List<Int> {
-  claim result.size == times.size and every crowd in result { 1 <= crowd <= times.size }
-  claim every at in 1..times.size { times[at] != times[at - 1] or result[at] == result[at - 1] }
-  claim if every at in 1..times.size { times[at] != times[at - 1] } {
-    every crowd in result { crowd == 1 }
-  }
-
-  claim if every at in 1..times.size { times[at] == times[at - 1] } {
-    every crowd in result { crowd == times.size }
-  }
-
-  var crowds = List<Int>()
-  for at, time in times {
-    invariant crowds.size == 0
-      or crowds.size == times.size
-      or times[crowds.size] != times[crowds.size - 1]
-
-    if at + 1 == times.size or times[at + 1] != time {
-      crowd = at + 1 - crowds.size
-      crowds.grow_by(crowd, crowd)
-    }
-  }
-
-  crowds
 }
 
 // A gap x has the log-likelihood ln(rate) - rate * x, and a level's rate is scale^level.
