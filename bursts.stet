@@ -11,8 +11,8 @@ must only panic explicitly
 part background, outline, ranking, rounding, specs, proofs/background, proofs/rounding
 
 import ./fit/activity
+import ./fit/clock
 import ./fit/floats { huge_from }
-import ./fit/gaps
 import ./fit/nesting
 import ./fit/ordering { offsets_from_earliest, positions, time_order }
 import ./fit/runs { toll_for }
@@ -66,7 +66,7 @@ pub fn in_times(times: [Int], options: Options = Options {}) -> Outline {
   order = time_order(offsets)
   sorted = order.map(at => offsets[at])
   gap_count = max(times.size - 1, 0)
-  spans = gaps.spans_between(sorted, options.scale, toll_for(gap_count, options.price))
+  spans = clock.spans_between(sorted, options.scale, toll_for(gap_count, options.price))
   outline_of(:events(times), order, spans, options.scale).in_units(options.unit)
 }
 

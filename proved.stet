@@ -1,7 +1,7 @@
 // Laws about the package's calls. This file has no "pub module" line, so users can't import it.
 import ./bursts { Background, Burst, Options, Outline, in_times, in_times_against, is_in_units }
 import ./fit/floats { halvings, huge_from }
-import ./fit/ordering { offsets_from_earliest }
+import ./fit/ordering { offsets_from_earliest, time_order }
 
 spec fn is_shifted(after: Burst, before: Burst, shift: Int, unit: Int) -> Bool {
   identical(after, Burst { ..before, start: after.start, end: after.end })
@@ -155,6 +155,14 @@ proof fn idle_time_keeps_exact_bursts(
 
   prove if a.places_of(times) returns before {
     if b.places_of(moved) returns after { after == before }
+  }
+
+  // So both searches are given the same places, in the same order.
+  prove if a.places_of(times) returns before {
+    if b.places_of(moved) returns after {
+      order = time_order(before.map(place => place.tick))
+      order.map(at => after[at]) == order.map(at => before[at])
+    }
   }
 }
 

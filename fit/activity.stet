@@ -1,13 +1,13 @@
-// The model for event times against a background. It's the one in gaps.stet, with lengths that are
-// measured in activity, and a mean that's taken over the whole background.
+// Measures the gaps between events in a background's activity. Their mean is taken over the whole
+// background.
 
 part proofs/activity
 
 import ./crowds { crowd_sizes, spacing }
-import ./floats { huge_from, to_float, wide_to_float }
-import ./gaps { is_weighted_gap, terms_at }
-import ./nesting { Span, is_outline, nest }
-import ./runs { Step, Toll, is_no_worse, reward_for }
+import ./floats { huge_from, power, to_float, two_to_the_256, wide_to_float }
+import ./gaps { Length, Mean, is_too_long, spans_of }
+import ./nesting { Level, Span, is_outline }
+import ./runs { Toll }
 import ./timeline { Place, Segment, Timeline, is_earlier }
 
 // True if these are places on the timeline, in order.
@@ -47,13 +47,12 @@ pub fn spans_against(places: [Place], timeline: Timeline, scale: F64, toll: Toll
 
   // Ties are spread inside their ticks, which would make even a steady stream's gaps uneven.
   if keeps_pace(places.map(place => place.tick), timeline) { return [] }
-  reward = reward_for(scale)
-  nest(
-    steps_between(places, timeline),
-    toll,
-    proof_only(2 * huge_from(scale)),
-    level => terms_at(level, scale, reward),
-  )
+  gaps = gaps_between(events_at(places, timeline))
+
+  // The events cut the whole background into one more stretch than there are events.
+  mean = mean_gap(timeline.total(), places.size + 1)
+  proof no_gap_passes_the_top(gaps, mean, scale)
+  spans_of(gaps, mean, scale, toll, proof_only(2 * huge_from(scale)))
 }
 
 // A tick with no events ends the loop, so a long timeline doesn't make it longer.
@@ -100,50 +99,12 @@ spec fn may_follow(from: Event, to: Event) -> Bool {
     or is_earlier(from.segment, to.segment)
 }
 
-// Returns a step for each gap. Its exposure is its length, in mean gaps.
-fn steps_between(places: [Place], timeline: Timeline) -> List<Step> {
-  proved require not places.is_empty() and are_in_order(places, timeline)
-
-  claim result.size == places.size - 1
-  claim every step in result { is_weighted_gap(step) }
-
-  // A gap between simultaneous events is no longer than those on either side.
-  claim every at in 1..result.size {
-    (places[at - 1].tick != places[at].tick or is_no_worse(result[at - 1], result[at]))
-      and (places[at].tick != places[at + 1].tick or is_no_worse(result[at], result[at - 1]))
-  }
-
-  gaps = gaps_between(events_at(places, timeline))
-
-  // The events cut the whole background into one more stretch than there are events.
-  mean = mean_gap(timeline.total(), places.size + 1)
-  steps = List.filled_by(gaps.size, at => step_for(gaps[at], mean))
-  prove every at in 1..gaps.size {
-    (gaps[at - 1] > gaps[at] or is_no_worse(steps[at - 1], steps[at]))
-      and (gaps[at] > gaps[at - 1] or is_no_worse(steps[at], steps[at - 1]))
-  } by {
-    // Either gap may be the shorter.
-    shorter_is_no_worse(gaps[at - 1], gaps[at], mean)
-    shorter_is_no_worse(gaps[at], gaps[at - 1], mean)
-  }
-
-  steps
-}
-
-// An amount of activity. The least is 1, shared by 2^64 ticks and then by a tick's events.
-type Length = F64 where 4e-37 <= it <= 1e40
-type Mean = F64 where 1e-17 <= it <= 1e35
-
+// A mean is at least 1.4e-17, which is an activity of 1 shared by the 2^56 events that a list can
+// hold. It's at most 2^112, or 5.2e33.
 fn mean_gap(total: i128, count: Size) -> Mean {
   proved require 0 < total <= i128(1) << 112, count > 0
 
   wide_to_float(total) / F64(count)
-}
-
-fn step_for(gap: Length, mean: Mean) -> Step {
-  claim is_weighted_gap(result)
-
-  Step { hits: 1.0, exposure: gap / mean }
 }
 
 fn events_at(places: [Place], timeline: Timeline) -> List<Event> {
@@ -187,7 +148,8 @@ fn gap_length(from: Event, to: Event) -> Length {
   whole_ticks_between(from, to) + (part_of_tick(from) + part_of_tick(to))
 }
 
-// The activity between a tick's events, and from its edges to the first and the last.
+// The activity between a tick's events, and from its edges to the first and the last. The least
+// is 1, shared by 2^64 ticks and then by 2^56 events, which is 7.5e-37.
 fn part_of_tick(event: Event) -> F64 {
   claim 4e-37 <= result <= 3e19
 
