@@ -88,15 +88,21 @@ spec fn end_in_units(burst: Burst, bursts: [Burst], unit: Unit) -> Int {
   if any other in bursts { burst.end < other.start <= closing } { burst.end } else { closing }
 }
 
+// True if the outlines differ in nothing but their bursts' starts and ends.
+internal spec fn is_moved(after: Outline, before: Outline) -> Bool {
+  after.order == before.order
+    and after.levels == before.levels
+    and after.scale == before.scale
+    and after.bursts.size == before.bursts.size
+    and every at, burst in after.bursts {
+      identical(burst, Burst { ..before.bursts[at], start: burst.start, end: burst.end })
+    }
+}
+
 // True if the outlines only differ in that the bursts of `rounded` start and end in whole units.
 internal spec fn is_in_units(rounded: Outline, exact: Outline, unit: Unit) -> Bool {
-  rounded.order == exact.order
-    and rounded.levels == exact.levels
-    and rounded.scale == exact.scale
-    and rounded.bursts.size == exact.bursts.size
-    and every at, burst in rounded.bursts {
-      identical(burst, Burst { ..exact.bursts[at], start: burst.start, end: burst.end })
-        and burst.start == start_in_units(exact.bursts[at], exact.bursts, unit)
-        and burst.end == end_in_units(exact.bursts[at], exact.bursts, unit)
-    }
+  is_moved(rounded, exact) and every at, burst in rounded.bursts {
+    burst.start == start_in_units(exact.bursts[at], exact.bursts, unit)
+      and burst.end == end_in_units(exact.bursts[at], exact.bursts, unit)
+  }
 }
