@@ -40,10 +40,10 @@ pub data Options {
   unit: Unit = 1,
 }
 
-// Finds the bursts among events that happened at these times, which may be in any order.
+// Finds the stretches in which events come faster than they do in their stream as a whole.
 //
-// Give the times in the ticks that their clock resolves. Events that have the same time are taken
-// to be spread evenly across that one tick.
+// The times may be in any order. Give them in the ticks that their clock resolves. Events that have
+// the same time are taken to be spread evenly across that one tick.
 pub fn in_times(times: [Int], options: Options = Options {}) -> Outline {
   claim result.scale == options.scale
   claim is_time_order(result.order, times)
@@ -70,9 +70,9 @@ pub fn in_times(times: [Int], options: Options = Options {}) -> Outline {
   outline_of(:events(times), order, spans, options.scale).in_units(options.unit)
 }
 
-// Finds the bursts among events that happened at these times, which may be in any order. A gap's
-// length is the background's activity between its events, so a burst is a stretch in which the
-// events outpace the background.
+// Finds the stretches in which events outpace a background, such as all the mail that was sent.
+//
+// The times may be in any order. A gap's length is the background's activity between its events.
 pub fn in_times_against(
   times: [Int],
   background: Background,
@@ -133,9 +133,10 @@ InvalidBatch is Shown {
   }
 }
 
-// Finds the bursts among batches, which are in time order. A burst is a stretch in which a larger
-// share of the items match. No level's share is over 1, so if half of all the items match or more,
-// use a scale below 2, for this key and for any that it's ranked with.
+// Finds the stretches of batches in which a larger share of the items match than usual.
+//
+// The batches are in time order. No level's share is over 1, so if half of all the items match or
+// more, use a scale below 2, for this key and for any that it's ranked with.
 pub fn in_batches(batches: [Batch], options: Options = Options {}) -> Outline fails InvalidBatch {
   claim fails == any batch in batches { batch.matching < 0 or batch.matching > batch.total }
 

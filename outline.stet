@@ -31,8 +31,8 @@ InvalidBurst is Shown {
   fn text(self) -> Text { "the burst isn't one of this outline's" }
 }
 
-// Every burst has some items. That's a `where`, since an importer can't use a type's claim to prove
-// a guard.
+// What a search found in one stream: its bursts, nested like the headings of a document, and the
+// level of each gap or batch.
 pub type Outline {
   // Each burst is followed by those inside it, and then by later ones.
   pub readonly bursts: List<Burst>,
@@ -49,7 +49,10 @@ pub type Outline {
   // A burst's position in `bursts` is its level plus the entry for its first item, so `items` needs
   // no search.
   index: List<nesting.Offset>,
-} where bursts.all(burst => burst.first <= burst.last < order.size)
+}
+  // Every burst has some items. That's a `where`, since an importer can't use a type's claim to
+  // prove a guard.
+  where bursts.all(burst => burst.first <= burst.last < order.size)
   claim every burst in @bursts { burst.start <= burst.end }
 
   // A strength is never NaN or infinite, so any two can be compared.
