@@ -19,7 +19,6 @@ None.
 ## Other rules
 - The k events of a tick are taken to cut it into k + 1 equal parts. But without a background, if every tick from the first to the last has the same number of events, they count as evenly spaced.
 - An empty batch counts toward the n in the price, and can lie inside a burst.
-- For a year of weekly batches with 3 matches in each on average, the default options give a chance burst in about 15 streams in a hundred.
 - A level's share of a batch that's only over 100% by rounding may count as 100%.
 - A scale very near 1 can make a burst of events by rounding.
 - A background may be empty, or have no activity at all.

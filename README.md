@@ -113,7 +113,7 @@ A burst's strength is Kleinberg's weight: the natural logarithm of how much like
 | Option | Default | What it means |
 |-|-|-|
 | `scale` | 2 | Each level is this many times as intense as the one below. It has to be above 1. Halving its distance from 1 about doubles the levels, and so the time and the number of bursts. Only memory limits those. It also about halves what each level gains, so a small scale finds nothing unless there are many items or the price is low. |
-| `price` | 1 | Stepping up a level costs this times ln(n), for n gaps or batches. Against a background, n is one more than the number of events. Without one, of streams of 100 to 500 uniformly random times, 7 to 10 in a hundred have a weak burst at a price of 1, and about 3 in a thousand at 1.5. |
+| `price` | 1 | Stepping up a level costs this times ln(n), for n gaps or batches. Against a background, n is one more than the number of events. Without one, of streams of 100 to 500 uniformly random times, 7 to 10 in a hundred have a weak burst at a price of 1, and about 3 in a thousand at 1.5. For a year of weekly batches with 3 matches in each on average, it's about 13 in a hundred at a price of 1. |
 | `unit` | 1 | A whole number of ticks, from 1 up. A burst starts at the first tick of its first event's unit, and ends at the last tick of its last event's, as far as those fit in 64 bits. An event in the added time doesn't join the burst, and that time needn't have any activity. Units are counted from time 0 in both directions, so days of Unix time are in UTC. Batches ignore it. |
 
 Pass them as `bursts.Options { price: 1.5 }`. Check a number from outside with `bursts.Scale.of(x)`, `bursts.Price.of(x)` or `bursts.Unit.of(x)`, which return none if it's out of range. Give a scale from outside a floor of your own too, such as 1.01. At 1.000001 and a price of 0, three events can make four million bursts.
