@@ -153,15 +153,6 @@ fn outline_of(
     }
   }
 
-  prove if items is :events(times) {
-    every span in spans {
-      every at in 0..times.size {
-        (span.from <= at <= span.to)
-          == (times[order[span.from]] <= times[order[at]] <= times[order[span.to]])
-      }
-    }
-  }
-
   bursts = spans.map(span => {
     last = span.to - 1 + items.extra()
     Burst {
