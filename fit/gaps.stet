@@ -13,8 +13,9 @@ import ./runs { Reward, Step, Terms, Toll, is_no_worse, reward_for }
 pub type Length = F64 where 4e-37 <= it <= 1e40
 pub type Mean = F64 where 1e-17 <= it <= 1e35
 
-// True if a gap of this many mean gaps loses more than it can gain by going one level above `rate`.
-// The reward is ln(scale), which is at most scale - 1, and at most 710.
+// True if a gap that's `exposure` mean gaps long can't gain from the level above the one whose rate
+// is `rate`. Its loss there is no less than its reward, ln(scale), which is at most both scale - 1
+// and 710.
 pub spec fn is_too_long(exposure: F64, rate: F64, scale: F64) -> Bool {
   exposure * ((scale - 1.0) * rate) >= min(scale - 1.0, 710.0)
 }
